@@ -1,0 +1,27 @@
+fn stem_of(letters: Str) -> Stem? {
+  var stem = Stem.empty()
+  for letter in letters.bytes { stem = try stem.followed_by(letter) }
+  stem
+}
+
+test "the words are in order, with no repeats, and have three to eight plain letters" {
+  expect words.size > 40_000
+  for i, word in words {
+    expect shortest_word <= word.size <= longest_word
+    expect word.bytes.all(letter => letter is 'a'..='z')
+    expect i == 0 or words[i - 1] < word
+  }
+}
+
+test "every word is found, both whole and a letter at a time" {
+  for word in words { expect is_word(word) and stem_of(word)?.word() == word }
+}
+
+test "other letters aren't a word" {
+  expect not is_word(each("", "at", "pupp", "puppetz", "Puppet", "zzzz", "marionette"))
+}
+
+test "a stem lasts only while some word begins with it" {
+  expect stem_of("pupp") is some(stem) and stem.word() is none
+  expect stem_of("puppx") is none
+}
