@@ -400,7 +400,7 @@ canter cantered canters canticle canting canto canton cantonal cantons cantor ca
 canvas canvased canvases canvass canyon canyons cap capable capably capacity cape caped caper
 capered capering capers capes capeskin capital capitals capitol capitols caplet caplets capo capon
 capons capos capped capping caprice caprices caps capsicum capsize capsized capsizes capstan
-capstans capstone capsular capsule capsuled capsules capt captain captains caption captions captious
+capstans capstone capsular capsule capsuled capsules captain captains caption captions captious
 captive captives captor captors capture captured captures car carafe carafes caramel caramels
 carapace carat carats caravan caravans caravel caravels caraway caraways carbide carbides carbine
 carbines carbolic carbon carbons carboy carboys carbs carcass card cardamom cardamon carded carder
@@ -657,31 +657,31 @@ cynics cynosure cypress cyst cystic cystitis cysts cytology cytosine czar czarin
 czarist czarists czars
 dab dabbed dabber dabbers dabbing dabble dabbled dabbler dabblers dabbles dabbling dabs dace daces
 dacha dachas dactyl dactylic dactyls dad dadaism dadaist dadaists daddies daddy dado dadoes dads
-daemon daemonic daemons daffier daffiest daffodil daffy daft dafter daftest daftly daftness dag
-dagger daggers dags dahlia dahlias dailies daily daintier dainties daintily dainty daiquiri dairies
-dairy dairying dairyman dairymen dais daises daisies daisy dale dales dallied dallier dalliers
-dallies dally dallying dam damage damaged damages damaging damask damasked damasks dame dames dammed
-damming dammit damn damnable damnably damned damning damns damp damped dampen dampened dampener
-dampens damper dampers dampest damping damply dampness damps dams damsel damsels damson damsons
-dance danced dancer dancers dances dancing dander dandier dandies dandiest dandify dandle dandled
-dandles dandling dandruff dandy dang danged danger dangers danging dangle dangled dangler danglers
-dangles dangling dangs danish danishes dank danker dankest dankly dankness danseuse dapper dapperer
-dapple dappled dapples dappling dare dared darer darers dares daresay daring daringly dark darken
-darkened darkener darkens darker darkest darkly darkness darkroom darling darlings darn darned
-darneder darner darners darning darns dart darted darter darters darting darts dash dashed dasher
-dashers dashes dashiki dashikis dashing dastard dastards data database datatype date datebook dated
-dateless dateline dater daters dates dating dative datives datum daub daubed dauber daubers daubing
-daubs daughter daunt daunted daunting daunts dauphin dauphins davit davits dawdle dawdled dawdler
-dawdlers dawdles dawdling dawn dawned dawning dawns day daybed daybeds daybreak daycare daydream
-daylight daylong days daytime daze dazed dazedly dazes dazing dazzle dazzled dazzler dazzlers
-dazzles dazzling dding deacon deacons dead deadbeat deadbolt deaden deadened deadens deader deadest
-deadhead deadlier deadline deadlock deadly deadpan deadpans deadwood deaf deafen deafened deafens
-deafer deafest deafness deal dealer dealers dealing dealings deals dealt dean deanery deans deanship
-dear dearer dearest dearests dearies dearly dearness dears dearth dearths deary death deathbed
-deathly deaths deaves deb debacle debacles debar debark debarked debarks debarred debars debase
-debased debases debasing debate debated debater debaters debates debating debauch debility debit
-debited debiting debits debonair debouch debrief debriefs debris debs debt debtor debtors debts
-debug debugged debugger debugs debunk debunked debunks debut debuted debuting debuts decade decadent
+daemon daemonic daemons daffier daffiest daffodil daffy daft dafter daftest daftly daftness dagger
+daggers dahlia dahlias dailies daily daintier dainties daintily dainty daiquiri dairies dairy
+dairying dairyman dairymen dais daises daisies daisy dale dales dallied dallier dalliers dallies
+dally dallying dam damage damaged damages damaging damask damasked damasks dame dames dammed damming
+dammit damn damnable damnably damned damning damns damp damped dampen dampened dampener dampens
+damper dampers dampest damping damply dampness damps dams damsel damsels damson damsons dance danced
+dancer dancers dances dancing dander dandier dandies dandiest dandify dandle dandled dandles
+dandling dandruff dandy dang danged danger dangers danging dangle dangled dangler danglers dangles
+dangling dangs danish danishes dank danker dankest dankly dankness danseuse dapper dapperer dapple
+dappled dapples dappling dare dared darer darers dares daresay daring daringly dark darken darkened
+darkener darkens darker darkest darkly darkness darkroom darling darlings darn darned darneder
+darner darners darning darns dart darted darter darters darting darts dash dashed dasher dashers
+dashes dashiki dashikis dashing dastard dastards data database datatype date datebook dated dateless
+dateline dater daters dates dating dative datives datum daub daubed dauber daubers daubing daubs
+daughter daunt daunted daunting daunts dauphin dauphins davit davits dawdle dawdled dawdler dawdlers
+dawdles dawdling dawn dawned dawning dawns day daybed daybeds daybreak daycare daydream daylight
+daylong days daytime daze dazed dazedly dazes dazing dazzle dazzled dazzler dazzlers dazzles
+dazzling dding deacon deacons dead deadbeat deadbolt deaden deadened deadens deader deadest deadhead
+deadlier deadline deadlock deadly deadpan deadpans deadwood deaf deafen deafened deafens deafer
+deafest deafness deal dealer dealers dealing dealings deals dealt dean deanery deans deanship dear
+dearer dearest dearests dearies dearly dearness dears dearth dearths deary death deathbed deathly
+deaths deaves deb debacle debacles debar debark debarked debarks debarred debars debase debased
+debases debasing debate debated debater debaters debates debating debauch debility debit debited
+debiting debits debonair debouch debrief debriefs debris debs debt debtor debtors debts debug
+debugged debugger debugs debunk debunked debunks debut debuted debuting debuts decade decadent
 decades decaf decaff decaffs decafs decagon decagons decal decals decamp decamped decamps decant
 decanted decanter decants decay decayed decaying decays decease deceased deceases decedent deceit
 deceits deceive deceived deceiver deceives decency decent decently decibel decibels decide decided

@@ -1,0 +1,114 @@
+// One attempt at a wall: the words climbed so far, and the one that's being spelled.
+import ./board { Board, leads_to }
+import ./dictionary { is_word, longest_word, shortest_word }
+import ./pose { Pose }
+import ./search { Move, has_word_from, may_rest }
+
+pub type LetterRefusal = finished | too_long | out_of_reach
+pub type WordRefusal = too_short | unknown | dead_end
+
+fn pose_after(moves: [Move]) -> Pose { moves.last()?.pose else Pose.start() }
+
+pub type Climb {
+  pub readonly board: Board,
+  pub readonly moves: List<Move> = [],
+  pub readonly draft: Text = "",
+  pub readonly ghost: Pose = Pose.start(),
+}
+  // The puppet has moved only by built-in words, a step for each letter.
+  claim every i, move in @moves {
+    is_word(move.word) and leads_to(@board, pose_after(@moves[..i]), move.word.bytes) == move.pose
+  }
+  // No word has left it where no other can begin, unless that's the top.
+  claim every move in @moves {
+    @board.is_at_top(move.pose) or has_word_from(@board, move.pose)
+  }
+  // The ghost is where the draft leads.
+  claim leads_to(@board, pose_after(@moves), @draft.bytes) == @ghost
+
+pub fn Climb.new(take board: Board) -> Climb { Climb { board } }
+
+// Where the puppet itself is.
+pub fn Climb.pose(self) -> Pose { pose_after(@moves) }
+
+pub fn Climb.is_finished(self) -> Bool { @board.is_at_top(@pose()) }
+
+pub fn Climb.words(self) -> List<Text> { @moves.map(move => move.word) }
+
+pub fn Climb.add_letter(edit self, letter: dictionary.Letter) {
+  spec step = (old @board).step(old @ghost, letter)
+  spec has_room = not (old self).is_finished() and (old @draft).size < longest_word
+  claim succeeds == (has_room and step is not none)
+  claim if succeeds {
+    step == @ghost and @draft.bytes == (old @draft).bytes + [letter]
+  }
+
+  claim if fails { identical(self, old self) }
+  claim @moves == old @moves and identical(@board, old @board)
+
+  if @is_finished() { fail LetterRefusal.finished }
+  if @draft.size >= longest_word { fail LetterRefusal.too_long }
+  @ghost = @board.step(@ghost, letter) else fail LetterRefusal.out_of_reach
+  @draft.push(letter)
+}
+
+// Replaces the draft with as many of these letters as can be added, from the first.
+pub fn Climb.respell(edit self, letters: Str) {
+  claim @moves == old @moves and identical(@board, old @board)
+
+  @ghost = @pose()
+  @draft = ""
+  for character in letters.bytes {
+    letter = dictionary.Letter.of(character) else return
+    @add_letter(letter) catch _ { return }
+  }
+}
+
+pub fn Climb.remove_letter(edit self) {
+  claim @moves == old @moves
+
+  shorter: Text = @draft.first_bytes(max(@draft.size - 1, 0))
+  @respell(shorter)
+}
+
+// Why the draft can't be climbed, or none if it can.
+pub fn Climb.refusal(self) -> WordRefusal? {
+  if @draft.size < shortest_word { return :too_short }
+  if not is_word(@draft) { return :unknown }
+  if may_rest(@board, @ghost) { none } else { :dead_end }
+}
+
+// The puppet climbs to exactly where its ghost is.
+pub fn Climb.play(edit self) {
+  claim succeeds == ((old self).refusal() is none)
+  claim if succeeds {
+    @pose() == old @ghost and @moves.size == (old @moves).size + 1
+  }
+
+  claim if fails { identical(self, old self) }
+
+  if @refusal() is some(reason) { fail reason }
+  @moves.push(Move { word: @draft, pose: @ghost })
+  @draft = ""
+}
+
+pub fn Climb.take_back(edit self) {
+  claim @moves == (old @moves)[..max((old @moves).size - 1, 0)] and @draft.is_empty()
+
+  _ = @moves.pop()
+  @draft = ""
+  @ghost = pose_after(@moves)
+}
+
+// Plays these words in order, as far as the rules allow.
+pub fn Climb.replay(take board: Board, words: [Text]) -> Climb {
+  var climb = Climb(board)
+  for word in words {
+    climb.respell(word)
+    if climb.draft != word { break }
+    climb.play() catch _ { break }
+  }
+
+  climb.respell("")
+  climb
+}
