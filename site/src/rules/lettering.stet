@@ -8,7 +8,7 @@ import ./props { Kind, Prop }
 import ./wall { Wall }
 
 pub const last_column = 12
-const attempts = 20
+const attempts = 50
 
 // Letters are dealt from shuffled copies of this, which spreads the vowels evenly up the wall.
 const letter_bag = "aaaaeeeeeiiiooouusssttttrrrnnnllddppccmmghbfwyk"
@@ -101,17 +101,20 @@ fn Route.pick_peg(self, letter: Letter, edit rng: Rng) -> Spot? {
   for spot in in_reach {
     if (@pegs.get(spot) else letter) != letter or @banned.has((spot, letter)) { continue }
     if rivals.any(rival => prefers(@pose.next, rival, spot)) { continue }
-    scored.push((spot, appeal(@pose.next, spot) + 1.6 * rng.float()))
+    scored.push((spot, appeal(@pose, spot) + 1.6 * rng.float()))
   }
 
   scored.max_by(((_, score)) => score).map(((spot, _)) => spot)
 }
 
-// The route likes height. It weaves from side to side, with each limb on its own side of the body.
-fn appeal(limb: Limb, spot: Spot) -> F64 {
+// The route likes height. It weaves from side to side, with each limb on its own side of the body,
+// and the feet below the hands.
+fn appeal(pose: Pose, spot: Spot) -> F64 {
   weave = F64(last_column) / 2.0 + 3.0 * (F64(spot.row) / 3.5 - 1.0).sin()
-  wanted_column = weave + (if limb.is_left() { -1.5 } else { 1.5 })
-  F64(spot.row) - 0.3 * (F64(spot.column) - wanted_column).abs()
+  wanted_column = weave + (if pose.next.is_left() { -1.5 } else { 1.5 })
+  is_cartwheel = not pose.next.is_hand() and spot.row >= pose.hand_row()
+  penalty = 0.3 * (F64(spot.column) - wanted_column).abs() + (if is_cartwheel { 4.0 } else { 0.0 })
+  F64(spot.row) - penalty
 }
 
 fn Route.advance(edit self, letter: Letter, spot: Spot) {

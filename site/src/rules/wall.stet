@@ -23,3 +23,10 @@ pub fn Wall.checked(take board: Board, take verse: List<Text>, take props: List<
 
   if is_solution(board, verse) { Wall { board, verse, props } } else { none }
 }
+
+// A good climb gains eight rows in three words. The verse always makes par, so it can be done.
+pub fn Wall.par(self) -> Int {
+  claim result >= @verse.size
+
+  max(@verse.size, (3 * Int(@board.top_row)).ceil_div(8))
+}
