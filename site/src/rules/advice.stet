@@ -1,0 +1,66 @@
+// Help for a player who's stuck.
+import ./board { Board }
+import ./climb { Climb }
+import ./pose { Pose }
+import ./search { Move, playable_moves }
+import ./wall { is_solution }
+
+// A search for a way up gives up after trying this many poses, so that the page stays responsive.
+const search_budget = 150
+
+// Whether these letters are one of the moves, or can still become one.
+pub fn is_promising(moves: [Move], letters: Str) -> Bool {
+  moves.any(move => move.word.starts_with(letters))
+}
+
+// Whether a plan begins with the words that have been climbed, and goes on from there to the top.
+fn completes(plan: [Text], climb: Climb) -> Bool {
+  done = climb.moves.size
+  plan.size > done and plan[..done] == climb.words() and is_solution(climb.board, plan)
+}
+
+// A whole climb for hints to follow. It goes on from the draft if it can. It's the `known` plan
+// wherever that will do, so a run of hints can't lead in a circle.
+pub fn plan_for(climb: Climb, known: [Text]) -> List<Text>? {
+  claim if result is some(plan) { completes(plan, climb) }
+  claim if completes(known, climb) { result is not none }
+
+  is_on_plan = completes(known, climb)
+  if is_on_plan and known[climb.moves.size].starts_with(climb.draft) { return known }
+  if find_way_up(climb, climb.draft) is some(plan) and completes(plan, climb) { return plan }
+  if is_on_plan { return known }
+  if climb.draft.is_empty() { return none }
+  fresh = try find_way_up(climb, "")
+  if completes(fresh, climb) { fresh } else { none }
+}
+
+type Trail { words: List<Text>, pose: Pose }
+
+fn is_higher(one: Trail, other: Trail) -> Bool {
+  one.pose.holds.chest_y() > other.pose.holds.chest_y()
+}
+
+// Searches from the highest pose found so far. The next word has to begin with `opening`.
+fn find_way_up(climb: Climb, opening: Str) -> List<Text>? {
+  var trails = Heap<Trail>(), seen = Set<Pose>()
+  trails.push(Trail { words: climb.words(), pose: climb.pose() }, is_higher)
+  for tried in 0..search_budget {
+    trail = try trails.pop(is_higher)
+    for move in playable_moves(climb.board, trail.pose) {
+      if seen.has(move.pose) or (tried == 0 and not move.word.starts_with(opening)) { continue }
+      words = trail.words + [move.word]
+      if climb.board.is_at_top(move.pose) { return words }
+      seen.add(move.pose)
+      trails.push(Trail { words, pose: move.pose }, is_higher)
+    }
+  }
+
+  none
+}
+
+// The draft after one hint: the part of it that agrees with the word, and one letter more.
+pub fn hinted_draft(draft: Str, word: Str) -> Text {
+  var agreed = 0
+  while agreed < min(draft.size, word.size) and draft[agreed] == word[agreed] { agreed += 1 }
+  word.first_bytes(agreed + 1)
+}
