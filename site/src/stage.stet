@@ -4,18 +4,32 @@ import ./game
 import ./paint/brush { Brush }
 import ./paint/pegs { paint_pegs }
 import ./paint/room { paint_room }
+import ./paint/puppet { paint_grip, paint_puppet }
+import ./rules/pose { Limb }
 import ./scene/camera { Camera, bench_y }
+import ./scene/performer { figures_of }
+import ./scene/scene { Scene }
+
+var scene = Scene(game.climb)
+live figures = figures_of(game.climb)
 
 fn animate(canvas: HTMLCanvasElement) {
   brush = Brush { pen: canvas.get_context("2d") else return }
+  var last_frame = await Window.next_frame()
   loop {
-    _ = await Window.next_frame()
+    now = await Window.next_frame()
+
+    // A hidden tab gets no frames, so the gap is limited.
+    @scene.advance(game.climb, @figures, min(now - last_frame, 250.0) / 1000.0)
+    last_frame = now
     (width, height) = (F64(canvas.client_width), F64(canvas.client_height))
     if width == 0.0 or height == 0.0 { continue }
-    camera = Camera(game.climb.board, width, height, 0.0)
+    camera = Camera(game.climb.board, width, height, @scene.focus_y)
     aim(canvas, brush, camera)
     paint_room(brush, camera.frame(), bench_y(game.climb.board))
     paint_pegs(brush, camera.frame(), game.climb.board)
+    paint_puppet(brush, @scene.performer.figure(), @scene.head, :hopeful)
+    for limb in Limb.all { paint_grip(brush, @scene.performer.figure(), limb) }
   }
 }
 

@@ -92,6 +92,9 @@ pub fn Brush.placed(self, origin: Point, draw: fn(), angle: F64 = 0.0, scale: F6
   @pen.restore()
 }
 
+// Swaps left and right, until the end of the `placed` drawing that it's called in.
+pub fn Brush.mirror(self) { @pen.scale(-1, 1) }
+
 pub fn Brush.faded(self, opacity: F64, draw: fn()) {
   @pen.save()
   @pen.global_alpha = @pen.global_alpha * opacity.clamp(0.0, 1.0)
