@@ -8,17 +8,26 @@
   --cream: #fbeed0;
   --faded: #b9a78c;
   --gold: #f2bd52;
+  --air: 1rem;
+  --margin: 1.5rem;
+  --key-height: 2.9rem;
 }
 
 body { margin: 0; background: #1b1410 }
 
 .game {
   display: grid;
-  grid-template: minmax(0, 1fr) / minmax(0, 1fr) 25rem;
+  grid-template: "stage header" auto "stage panel" minmax(0, 1fr) / minmax(0, 1fr) 28rem;
   height: 100dvh;
   color: var(--cream);
   outline: none;
 }
 
-.stage { position: relative }
+.stage { grid-area: stage; position: relative }
 .stage canvas { position: absolute; width: 100%; height: 100%; touch-action: none }
+
+button { touch-action: manipulation }
+
+.game > header { grid-area: header; padding: var(--margin) var(--margin) var(--air); text-align: center }
+h1 { margin: 0; font-size: 1.8rem; color: var(--gold) }
+hgroup p { margin: 0.2rem 0 0; font: italic 1.05rem var(--font-heading); color: var(--faded) }

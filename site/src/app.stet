@@ -1,8 +1,42 @@
+import ./game
+import ./panel/panel { Panel }
+import ./rules/dictionary { Letter }
 import ./stage { Stage }
 
+// A click never leaves the focus on a button, so that Enter goes on meaning "climb".
 view Page() {
-  <main class="game dark">
+  <main
+    id="game"
+    class="game dark"
+    tabindex="-1"
+    on.keydown={press(event)}
+    on.mousedown.prevent={Window.focus("game")}
+  >
+    <header>
+      <hgroup>
+        <h1>"The Marionette Climbs"</h1>
+        <p>"{game.level.heading} · {game.level.title}"</p>
+      </hgroup>
+    </header>
     <div class="stage"><Stage/></div>
-    <div class="panel"><h1>"The Marionette Climbs"</h1></div>
+    <Panel/>
   </main>
+}
+
+fn press(event: KeyEvent) {
+  if event.ctrl or event.meta or event.alt { return }
+  match event.key {
+    "Backspace" => game.remove_letter()
+    "Escape" => game.clear_draft()
+    "Enter" if event.target_is_self => game.play()
+    else => game.add_letter(letter_of(event.key) else return)
+  }
+
+  // Enter presses whichever button has the focus, so typing takes the focus away from it.
+  event.prevent_default()
+  Window.focus("game")
+}
+
+fn letter_of(key: Str) -> Letter? {
+  if key.size == 1 { Letter.of(key.lower_ascii()[0]) } else { none }
 }

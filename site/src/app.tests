@@ -1,7 +1,115 @@
-import test_tabs { css, open_tab }
+import test_tabs { css }
+import ./playing { climb, draft, open_game, remark, score, spell }
 
-test "the page has its title and its picture" with test_tabs {
-  tab = open_tab("/")
-  expect tab.texts(css("h1")) == ["The Marionette Climbs"]
-  expect tab.count(css("canvas")) == 1
+with test_tabs
+
+// The answers here were worked out apart from the page, from the first night's wall:
+//
+//     . U . O . P . R . P . F .    row 9
+//     N . U . G . L . E . E . T
+//     . T . E . . . . . . . U .
+//     . . . . P . I . I . A . K
+//     . . . . . L . T . A . S .
+//     . . . . O . W . T . Y . C
+//     . E .(D). E . A .(N). I .    row 3, with the hands
+//     P . S . K . I . P . M . A
+//     . N . L . M . R . C . E .
+//     O . D .(H). E .(W). L . T    row 0, with the feet
+
+test "a word is previewed as it's typed, and climbed at Enter" {
+  tab = open_game()
+  expect score(tab) == "6 0 4"
+  expect remark(tab) == "Pick a lit letter for the left hand."
+  spell(tab, "Wa")
+  expect remark(tab) == "Pick a lit letter for the left foot."
+  spell(tab, "ke")
+  expect draft(tab) == "WAKE" and score(tab) == "6 0 4"
+  expect remark(tab) == "WAKE climbs 1 row."
+  tab.press("enter")
+  tab.press("enter")
+  expect draft(tab) == "" and score(tab) == "5 1 4"
+  expect tab.texts(css(".climbed li")) == ["wake"]
+}
+
+test "the keys in reach are enabled, and those that lead to a word are lit" {
+  tab = open_game()
+  spell(tab, "w")
+  expect tab.texts(css(".letter:not([disabled])")).join("") == "ETOAD"
+  expect tab.texts(css(".letter.lit")).join("") == "EOA"
+}
+
+test "after clicking the keys, Enter climbs and doesn't press the last key again" {
+  tab = open_game()
+  for key in ["W", "A", "K", "Delete a letter", "K", "E"] { tab.click(key) }
+  tab.press("enter")
+  expect draft(tab) == "" and score(tab) == "5 1 4"
+}
+
+test "Enter presses a button that was reached by keyboard, until typing begins again" {
+  tab = open_game()
+  spell(tab, "wak")
+  tab.focus("Delete a letter")
+  tab.press("enter")
+  expect draft(tab) == "WA" and remark(tab) == "Pick a lit letter for the left foot."
+  climb(tab, "ke")
+  expect score(tab) == "5 1 4"
+}
+
+test "each mistake is explained, and moves nothing" {
+  tab = open_game()
+  spell(tab, "z")
+  expect remark(tab) == "The left hand has no free Z in reach." and draft(tab) == ""
+  climb(tab, "wa")
+  expect remark(tab) == "A word needs at least 3 letters."
+  climb(tab, "k")
+  expect remark(tab) == "WAK isn't in the puppet's dictionary."
+  expect draft(tab) == "WAK" and score(tab) == "6 0 4"
+  tab.press("escape")
+  spell(tab, "w1t")
+  tab.press("ctrl+e")
+  expect remark(tab) == "No word that can be climbed from here starts with WT."
+}
+
+test "the preview says how far a word would go, up or down" {
+  tab = open_game()
+  for (word, outcome) in [
+    ("CLIP", "drops 2 rows"), ("ACE", "gains no height"), ("MANIA", "climbs 3 rows"),
+  ] {
+    spell(tab, word)
+    expect remark(tab) == "{word} {outcome}." and tab.count(css(".climb.ready")) == 1
+    tab.press("escape")
+  }
+}
+
+test "a word that no other could follow is warned of, and refused" {
+  tab = open_game()
+  spell(tab, "pearls")
+  expect remark(tab) == "PEARLS is a dead end: no word could begin from that pose."
+  expect tab.count(css(".climb.ready")) == 0
+  tab.click("Climb")
+  expect draft(tab) == "PEARLS" and score(tab) == "6 0 4"
+}
+
+test "a ninth letter is refused, and the eight can still be climbed" {
+  tab = open_game()
+  spell(tab, "pantsuits")
+  expect remark(tab) == "A word has at most 8 letters."
+  tab.click("Climb")
+  expect score(tab) == "2 1 4"
+}
+
+test "the slots carry the cycle of limbs into the next word" {
+  tab = open_game()
+  climb(tab, "wake little")
+  expect tab.texts(css(".slots small"))[..3] == ["left foot", "right foot", "left hand"]
+}
+
+test "words can be undone one at a time, or all at once" {
+  tab = open_game()
+  climb(tab, "wake little")
+  spell(tab, "pu")
+  tab.click("Undo word")
+  expect draft(tab) == "" and score(tab) == "5 1 4"
+  tab.click("Start over")
+  expect score(tab) == "6 0 4" and tab.is_disabled("Undo word")
 }

@@ -1,7 +1,56 @@
 // The climb that's under way, and everything that a player can do to it.
+import ./remarks { Remark }
+import ./rules/advice { choices_for }
 import ./rules/climb { Climb }
+import ./rules/dictionary { Letter }
 import ./rules/levels { nights }
+import ./rules/search { playable_moves }
 
 pub var level = nights[0]
 pub live wall = @level.wall()
 pub var climb = Climb(@wall.board)
+
+// The answer to the player's last action, if it needed one.
+var reply: Remark? = none
+
+// The search depends on the pose alone, so it runs once a word and not once a letter.
+live pose = @climb.pose()
+live moves = playable_moves(@wall.board, @pose)
+
+pub live choices = choices_for(@climb, @moves)
+pub live can_climb = @climb.refusal() is none
+pub live remark = @reply else remarks.on_draft(@climb, @moves)
+pub live rows_left = Int(@wall.board.top_row) - @pose.hand_row()
+
+pub fn add_letter(letter: Letter) {
+  @reply = none
+  @climb.add_letter(letter) catch refusal {
+    @reply = remarks.on_refused_letter(@climb, letter, refusal)
+  }
+}
+
+pub fn remove_letter() {
+  @reply = none
+  @climb.remove_letter()
+}
+
+pub fn clear_draft() {
+  @reply = none
+  @climb.respell("")
+}
+
+pub fn play() {
+  if @climb.draft.is_empty() { return }
+  @reply = none
+  @climb.play() catch refusal { @reply = remarks.on_refused_word(@climb, refusal) }
+}
+
+pub fn take_back() {
+  @reply = none
+  @climb.take_back()
+}
+
+pub fn start_over() {
+  @reply = none
+  @climb = Climb(@wall.board)
+}

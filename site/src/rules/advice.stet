@@ -1,7 +1,8 @@
 // Help for a player who's stuck.
 import ./board { Board }
 import ./climb { Climb }
-import ./pose { Pose }
+import ./dictionary { Letter, longest_word }
+import ./pose { Pose, Spot }
 import ./search { Move, playable_moves }
 import ./wall { is_solution }
 
@@ -11,6 +12,20 @@ const search_budget = 150
 // Whether these letters are one of the moves, or can still become one.
 pub fn is_promising(moves: [Move], letters: Str) -> Bool {
   moves.any(move => move.word.starts_with(letters))
+}
+
+// A letter that can be typed next, and the peg that it would take.
+pub data Choice { letter: Letter, spot: Spot, is_promising: Bool }
+
+pub fn choices_for(climb: Climb, moves: [Move]) -> List<Choice> {
+  claim every choice in result {
+    climb.board.choose(climb.ghost, choice.letter) == choice.spot
+  }
+
+  if climb.is_finished() or climb.draft.size >= longest_word { return [] }
+  climb.board.targets(climb.ghost).map((letter, spot) => {
+    Choice { letter, spot, is_promising: is_promising(moves, "{climb.draft}{Char(letter)}") }
+  })
 }
 
 // Whether a plan begins with the words that have been climbed, and goes on from there to the top.

@@ -1,0 +1,25 @@
+// Steps and questions that the page's tests share.
+import test_tabs { BrowserTab, css, open_tab }
+
+pub fn open_game() -> BrowserTab {
+  tab = open_tab("/")
+  tab.set_frame_rate(4)
+  tab
+}
+
+pub fn spell(tab: BrowserTab, letters: Str) {
+  for letter in letters.chars { tab.press("{letter}") }
+}
+
+pub fn climb(tab: BrowserTab, words: Str) {
+  for word in words.words() {
+    spell(tab, word)
+    tab.press("enter")
+  }
+}
+
+pub fn draft(tab: BrowserTab) -> Text { tab.texts(css(".slots .filled b")).join("") }
+pub fn remark(tab: BrowserTab) -> Text { tab.texts(css(".remark")).join("") }
+
+// The rows to go, the words climbed and the par.
+pub fn score(tab: BrowserTab) -> Text { tab.texts(css(".score dd")).join(" ") }

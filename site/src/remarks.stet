@@ -1,0 +1,57 @@
+// What the page says about the word that's being spelled.
+import ./rules/advice { is_promising }
+import ./rules/climb { Climb, LetterRefusal, WordRefusal }
+import ./rules/dictionary { longest_word, shortest_word }
+import ./rules/search { Move }
+
+pub type Tone = calm | good | bad
+pub data Remark { text: Text, tone: Tone = :calm }
+
+pub fn complaint(take text: Text) -> Remark { Remark { text, tone: :bad } }
+
+pub fn capital(letter: u8) -> Text { "{Char(letter)}".upper_ascii() }
+
+// `moves` are the words that can be played from the puppet's pose.
+pub fn on_draft(climb: Climb, moves: [Move]) -> Remark {
+  word = climb.draft.upper_ascii()
+  refusal = climb.refusal()
+  if climb.is_finished() { return Remark { text: "The puppet is home.", tone: :good } }
+  if moves.is_empty() {
+    return complaint("Every word from here is a dead end. Undo a word.")
+  }
+
+  if refusal is none {
+    return Remark { text: "{word} {outcome(climb)}", tone: :good }
+  }
+
+  if is_promising(moves, climb.draft) {
+    return Remark { text: "Pick a lit letter for the {climb.ghost.next.label}." }
+  }
+
+  if refusal == :dead_end { return on_refused_word(climb, :dead_end) }
+  complaint("No word that can be climbed from here starts with {word}.")
+}
+
+fn outcome(climb: Climb) -> Text {
+  if climb.board.is_at_top(climb.ghost) { return "reaches the workbench!" }
+  gain = Int(climb.ghost.hand_row()) - climb.pose().hand_row()
+  if gain == 0 { return "gains no height." }
+  "{if gain > 0 { "climbs" } else { "drops" }} {gain.abs().with_noun("row", "rows")}."
+}
+
+pub fn on_refused_letter(climb: Climb, letter: u8, refusal: LetterRefusal) -> Remark {
+  complaint(match refusal {
+    :finished => "The climb is over."
+    :too_long => "A word has at most {longest_word} letters."
+    :out_of_reach => "The {climb.ghost.next.label} has no free {capital(letter)} in reach."
+  })
+}
+
+pub fn on_refused_word(climb: Climb, refusal: WordRefusal) -> Remark {
+  word = climb.draft.upper_ascii()
+  complaint(match refusal {
+    :too_short => "A word needs at least {shortest_word} letters."
+    :unknown => "{word} isn't in the puppet's dictionary."
+    :dead_end => "{word} is a dead end: no word could begin from that pose."
+  })
+}
