@@ -4,6 +4,7 @@ import ./rules/advice { choices_for }
 import ./rules/climb { Climb }
 import ./rules/dictionary { Letter }
 import ./rules/levels { nights }
+import ./rules/pose { Spot }
 import ./rules/search { playable_moves }
 
 pub var level = nights[0]
@@ -26,6 +27,17 @@ pub fn add_letter(letter: Letter) {
   @reply = none
   @climb.add_letter(letter) catch refusal {
     @reply = remarks.on_refused_letter(@climb, letter, refusal)
+  }
+}
+
+// Tapping a peg types its letter, as long as that would take the limb to this very peg.
+pub fn pick_peg(spot: Spot) {
+  if @climb.is_finished() { return }
+  letter = @wall.board.pegs.get(spot) else return
+  if @wall.board.choose(@climb.ghost, letter) == spot {
+    add_letter(letter)
+  } else {
+    @reply = remarks.on_refused_peg(@climb, spot, letter)
   }
 }
 

@@ -1,7 +1,8 @@
 // What the page says about the word that's being spelled.
-import ./rules/advice { is_promising }
+import ./rules/advice { Choice, is_promising }
 import ./rules/climb { Climb, LetterRefusal, WordRefusal }
 import ./rules/dictionary { longest_word, shortest_word }
+import ./rules/pose { Limb, Spot }
 import ./rules/search { Move }
 
 pub type Tone = calm | good | bad
@@ -54,4 +55,32 @@ pub fn on_refused_word(climb: Climb, refusal: WordRefusal) -> Remark {
     :unknown => "{word} isn't in the puppet's dictionary."
     :dead_end => "{word} is a dead end: no word could begin from that pose."
   })
+}
+
+pub fn on_refused_peg(climb: Climb, spot: Spot, letter: u8) -> Remark {
+  (holds, next) = (climb.ghost.holds, climb.ghost.next)
+  pulled = holds.changed(next, spot)
+  if Limb.all.first_where(limb => holds.spot(limb) == spot) is some(holder) {
+    return complaint("The {holder.label} is already on that peg.")
+  }
+
+  if not pulled.fits(next) {
+    return complaint("That peg is too far for the {next.label}.")
+  }
+
+  if Limb.all.first_where(limb => not pulled.fits(limb)) is some(strained) {
+    return complaint("That would pull the {strained.label} off its peg.")
+  }
+
+  is_level = climb.board.choose(climb.ghost, letter)?.row == spot.row
+  better = if is_level { "on its own side" } else { "that's highest" }
+  complaint("The {next.label} takes the {capital(letter)} {better}.")
+}
+
+// The picture in words, for a screen reader.
+pub fn on_picture(climb: Climb, choices: [Choice]) -> Text {
+  if climb.is_finished() { return "The puppet sits on the workbench, beside its maker." }
+  lit = choices.filter(it => it.is_promising).map(it => "{capital(it.letter)} on row {it.spot.row}")
+  listed = if lit.is_empty() { "none" } else { lit.join(", ") }
+  "A puppet has reached row {climb.pose().hand_row()} of {climb.board.top_row}. Lit pegs: {listed}."
 }

@@ -1,17 +1,22 @@
 // The canvas, which is painted afresh in every frame.
 import browser
+import extra/gestures
 import ./game
+import ./remarks
 import ./paint/brush { Brush }
-import ./paint/pegs { paint_pegs }
-import ./paint/room { paint_room }
-import ./paint/puppet { paint_grip, paint_puppet }
-import ./rules/pose { Limb }
-import ./scene/camera { Camera, bench_y }
+import ./paint/picture { Cues, paint_picture }
+import ./scene/camera { Camera }
+import ./scene/point { center_of }
 import ./scene/performer { figures_of }
 import ./scene/scene { Scene }
 
+// A tap counts if it's this near a peg's center, which is more than the peg's own radius.
+const tap_radius = 44.0
+
+var pointers = gestures.Pointers.new()
 var scene = Scene(game.climb)
 live figures = figures_of(game.climb)
+live cues = Cues { choices: game.choices, is_worried: game.remark.tone == :bad }
 
 fn animate(canvas: HTMLCanvasElement) {
   brush = Brush { pen: canvas.get_context("2d") else return }
@@ -22,15 +27,18 @@ fn animate(canvas: HTMLCanvasElement) {
     // A hidden tab gets no frames, so the gap is limited.
     @scene.advance(game.climb, @figures, min(now - last_frame, 250.0) / 1000.0)
     last_frame = now
-    (width, height) = (F64(canvas.client_width), F64(canvas.client_height))
-    if width == 0.0 or height == 0.0 { continue }
-    camera = Camera(game.climb.board, width, height, @scene.focus_y)
-    aim(canvas, brush, camera)
-    paint_room(brush, camera.frame(), bench_y(game.climb.board))
-    paint_pegs(brush, camera.frame(), game.climb.board)
-    paint_puppet(brush, @scene.performer.figure(), @scene.head, :hopeful)
-    for limb in Limb.all { paint_grip(brush, @scene.performer.figure(), limb) }
+    if canvas.client_width > 0 and canvas.client_height > 0 { paint(canvas, brush) }
   }
+}
+
+fn paint(canvas: HTMLCanvasElement, brush: Brush) {
+  camera = camera_for(F64(canvas.client_width), F64(canvas.client_height))
+  aim(canvas, brush, camera)
+  paint_picture(brush, camera.frame(), game.wall, game.climb, @scene, @cues)
+}
+
+fn camera_for(width: F64, height: F64) -> Camera {
+  Camera(game.wall.board, width, height, @scene.focus_y)
 }
 
 // Gives the canvas a pixel for each of the screen's, and has the brush draw in the wall's units.
@@ -44,10 +52,33 @@ fn aim(canvas: HTMLCanvasElement, brush: Brush, camera: Camera) {
   brush.pen.set_transform(scale, 0, 0, scale, -frame.left * scale, -frame.top * scale)
 }
 
+fn scout(event: PointerEvent, motion: gestures.Motion) {
+  camera = camera_for(event.width, event.height)
+  @scene.focus_y = camera.center().y - motion.dy / camera.scale()
+  @scene.is_scouting = true
+}
+
+task stop_scouting {
+  restart on game.climb
+
+  @scene.is_scouting = false
+}
+
+fn tap(event: PointerEvent) {
+  at = camera_for(event.width, event.height).point_under(event.x, event.y)
+  spots = game.wall.board.pegs.keys()
+  game.pick_peg(spots.first_where(spot => (center_of(spot) - at).length() < tap_radius) else return)
+}
+
 pub view Stage() {
   <canvas
     role="img"
-    aria-label="A wall of lettered pegs"
+    aria-label={remarks.on_picture(game.climb, game.choices)}
     on.mount={await animate(element)}
+    on.pointerdown={@pointers.press(event)}
+    on.pointermove={if @pointers.move(event) is some(motion) { scout(event, motion) }}
+    on.pointerup={if @pointers.lift(event) { tap(event) }}
+    on.pointercancel={@pointers.cancel(event)}
+    on.wheel={scout(event, gestures.wheel(event))}
   ></canvas>
 }

@@ -1,21 +1,54 @@
+// The lettered pegs.
+import ../rules/advice { Choice }
 import ../rules/board { Board }
 import ../scene/camera { Frame }
 import ../scene/point { Point, center_of, point }
 import ./brush { Brush, ink }
 
 const peg_radius = 23.0
+const wood = "#a88054"
+const end_grain = "#6b4929"
+
+pub fn paint_peg_shadows(brush: Brush, frame: Frame, board: Board) {
+  for spot, _ in board.pegs {
+    center = center_of(spot) + point(-3.0, 10.0)
+    if frame.is_near(center.y, 40.0) { brush.disc(center, peg_radius, "rgb(10 5 0 / 0.35)") }
+  }
+}
 
 pub fn paint_pegs(brush: Brush, frame: Frame, board: Board) {
   for spot, letter in board.pegs {
     center = center_of(spot)
-    if not frame.is_near(center.y, 40.0) { continue }
-    brush.disc(center + point(-3.0, 10.0), peg_radius, "rgb(10 5 0 / 0.35)")
-    paint_peg(brush, center, letter, "#b48a5a", "#74502e")
+    if frame.is_near(center.y, 40.0) { paint_peg(brush, center, letter, wood, end_grain) }
   }
+}
+
+// A peg in reach has a ring of the next limb's color. It's lit too if it leads to a word.
+pub fn paint_choice(brush: Brush, choice: Choice, color: Str, seconds: F64) {
+  center = center_of(choice.spot)
+  if choice.is_promising {
+    brush.glow(center, 54.0, "255 225 160", 0.6 + 0.15 * (3.0 * seconds).sin())
+    paint_peg(brush, center, choice.letter, "#fff6dc", color)
+    brush.ring(center, peg_radius + 1.0, 4.5, color)
+  } else {
+    paint_peg(brush, center, choice.letter, wood, end_grain)
+    brush.ring(center, peg_radius + 1.0, 2.5, color)
+  }
+}
+
+// A peg that the ghost has taken.
+pub fn paint_taken(brush: Brush, center: Point, letter: u8, color: Str) {
+  brush.disc(center, peg_radius + 10.0, "rgb(200 235 255 / 0.55)")
+  brush.disc(center, peg_radius + 2.0, color)
+  paint_letter(brush, center, letter)
+}
+
+pub fn paint_letter(brush: Brush, center: Point, letter: u8) {
+  brush.write("{Char(letter)}", center, 29.0, ink)
 }
 
 fn paint_peg(brush: Brush, center: Point, letter: u8, face: Str, side: Str) {
   brush.disc(center + point(0.0, 4.0), peg_radius, side)
   brush.disc(center, peg_radius, face)
-  brush.write("{Char(letter)}", center, 29.0, ink)
+  paint_letter(brush, center, letter)
 }

@@ -16,7 +16,7 @@ pub type Mood = hopeful | blinking | worried | joyful
 
 const pine = "#ecc48e"
 const jacket = "#c23b34"
-const torso = "M-27-52Q0-60 27-52Q39-46 34-22Q24 10 29 44Q0 62-29 44Q-24 10-34-22Q-39-46-27-52Z"
+pub const torso = "M-27-52Q0-60 27-52Q39-46 34-22Q24 10 29 44Q0 62-29 44Q-24 10-34-22Q-39-46-27-52Z"
 
 // `head` is measured from the chest.
 pub fn paint_puppet(brush: Brush, figure: Figure, head: Point, mood: Mood) {

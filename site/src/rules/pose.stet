@@ -70,7 +70,7 @@ pub fn Holds.stretch_squared(self, limb: Limb) -> Int {
   across * across + up * up
 }
 
-fn Holds.fits(self, limb: Limb) -> Bool { @stretch_squared(limb) <= limb.length * limb.length }
+pub fn Holds.fits(self, limb: Limb) -> Bool { @stretch_squared(limb) <= limb.length * limb.length }
 
 // A way that the puppet can really hang, and the limb whose turn it is.
 pub type Pose { pub readonly holds: Holds, pub readonly next: Limb }

@@ -1,0 +1,70 @@
+// Puts the whole picture together, from the back to the front.
+import ../rules/advice { Choice }
+import ../rules/board { Board }
+import ../rules/climb { Climb }
+import ../rules/pose { Limb }
+import ../rules/wall { Wall }
+import ../scene/camera { Frame, bench_y }
+import ../scene/figure { Figure }
+import ../scene/point { center_of }
+import ../scene/scene { Scene }
+import ./brush { Brush }
+import ./ghost { paint_ghost }
+import ./pegs { paint_choice, paint_letter, paint_peg_shadows, paint_pegs, paint_taken }
+import ./puppet { Mood, color_of, paint_grip, paint_puppet }
+import ./room { paint_room }
+
+// What the picture tells the player about the draft.
+pub data Cues { choices: List<Choice>, is_worried: Bool }
+
+pub fn paint_picture(
+  brush: Brush,
+  frame: Frame,
+  wall: Wall,
+  climb: Climb,
+  scene: Scene,
+  cues: Cues,
+) {
+  figure = scene.performer.figure()
+  paint_room(brush, frame, bench_y(wall.board))
+  paint_peg_shadows(brush, frame, wall.board)
+  paint_pegs(brush, frame, wall.board)
+  paint_puppet(brush, figure, scene.head, mood_of(climb, scene, cues))
+
+  // While the ghost is out, the letters behind the puppet show through it.
+  around = Frame { ..frame, top: figure.chest().y - 200.0, bottom: figure.chest().y + 200.0 }
+  brush.faded(0.85 * scene.ghost_opacity, () => paint_pegs(brush, around, wall.board))
+  paint_grips(brush, figure, wall.board)
+  brush.faded(scene.ghost_opacity, () => paint_ghost(brush, scene.ghost, cues.is_worried))
+
+  // The pegs that matter for the next letter go over everything, so that no limb hides them.
+  paint_ghost_holds(brush, climb)
+  for choice in cues.choices {
+    paint_choice(brush, choice, color_of(climb.ghost.next), scene.seconds)
+  }
+}
+
+fn mood_of(climb: Climb, scene: Scene, cues: Cues) -> Mood {
+  if climb.is_finished() { return :joyful }
+  if cues.is_worried { return :worried }
+  if scene.seconds.floor_mod(4.0) > 3.85 { :blinking } else { :hopeful }
+}
+
+fn paint_grips(brush: Brush, figure: Figure, board: Board) {
+  for limb in Limb.all {
+    paint_grip(brush, figure, limb)
+    for spot, letter in board.pegs {
+      peg = center_of(spot)
+      if (peg - figure.end(limb)).length() < 8.0 { paint_letter(brush, peg, letter) }
+    }
+  }
+}
+
+fn paint_ghost_holds(brush: Brush, climb: Climb) {
+  for limb in Limb.all {
+    spot = climb.ghost.holds.spot(limb)
+    if spot != climb.pose().holds.spot(limb) and climb.board.pegs.get(spot) is some(letter) {
+      paint_taken(brush, center_of(spot), letter, color_of(limb))
+    }
+  }
+}
