@@ -1,5 +1,5 @@
 import test_tabs { BrowserTab, css, wait }
-import ./playing { draft, open_game, remark, spell }
+import ./playing { climb, draft, open_game, remark, spell }
 
 with test_tabs
 
@@ -80,4 +80,16 @@ test "a drag that starts and ends on pegs types nothing" {
   tab.point_at(css("canvas"), to.0, to.1)
   tab.pointer_up()
   expect draft(tab) == ""
+}
+
+test "the maker sits up when the puppet arrives, and not before" {
+  tab = open_game()
+
+  // Her gray hair comes up to here.
+  (column, row) = (8, 13)
+  climb(tab, "wake little puppet")
+  wait(500ms)
+  expect peg_color(tab, column, row) != "ded9d2"
+  wait(8s)
+  expect peg_color(tab, column, row) == "ded9d2"
 }

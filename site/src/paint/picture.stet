@@ -8,7 +8,9 @@ import ../scene/camera { Frame, bench_y }
 import ../scene/figure { Figure }
 import ../scene/point { center_of }
 import ../scene/scene { Scene }
+import ./bench { paint_bench }
 import ./brush { Brush }
+import ./furniture { paint_prop }
 import ./ghost { paint_ghost }
 import ./pegs { paint_choice, paint_letter, paint_peg_shadows, paint_pegs, paint_taken }
 import ./puppet { Mood, color_of, paint_grip, paint_puppet }
@@ -26,7 +28,7 @@ pub fn paint_picture(
   cues: Cues,
 ) {
   figure = scene.performer.figure()
-  paint_room(brush, frame, bench_y(wall.board))
+  paint_workshop(brush, frame, wall, scene)
   paint_peg_shadows(brush, frame, wall.board)
   paint_pegs(brush, frame, wall.board)
   paint_puppet(brush, figure, scene.head, mood_of(climb, scene, cues))
@@ -42,6 +44,16 @@ pub fn paint_picture(
   for choice in cues.choices {
     paint_choice(brush, choice, color_of(climb.ghost.next), scene.seconds)
   }
+}
+
+fn paint_workshop(brush: Brush, frame: Frame, wall: Wall, scene: Scene) {
+  bench = bench_y(wall.board)
+  paint_room(brush, frame, bench)
+  for prop in wall.props {
+    if frame.is_near(center_of(prop.center).y, 260.0) { paint_prop(brush, prop, scene.seconds) }
+  }
+
+  if frame.is_near(bench, 1000.0) { paint_bench(brush, bench, scene.waking, scene.seconds) }
 }
 
 fn mood_of(climb: Climb, scene: Scene, cues: Cues) -> Mood {

@@ -14,6 +14,8 @@ pub data Scene {
   // The camera leaves the puppet alone while the player is looking along the wall.
   is_scouting: Bool = false,
   head: Point = upright_head,
+  // How far the maker has woken, from 0 to 1.
+  waking: F64 = 0.0,
   seconds: F64 = 0.0,
 }
 
@@ -29,6 +31,8 @@ pub fn Scene.advance(edit self, climb: Climb, figures: [Figure], seconds: F64) {
   @head = @head.toward(puppet.head_offset(climb.board), easing(7.0, seconds))
   @ghost = @ghost.toward(Figure.of(climb.ghost), easing(14.0, seconds))
   @ghost_opacity = fade(@ghost_opacity, not climb.draft.is_empty(), easing(8.0, seconds))
+  is_home = climb.is_finished() and @performer.has_caught_up(figures)
+  @waking = fade(@waking, is_home, easing(3.0, seconds))
   if not @is_scouting {
     subject = if climb.draft.is_empty() { puppet.chest() } else { @ghost.chest() }
     @focus_y += (subject.y - look_ahead - @focus_y) * easing(3.5, seconds)
