@@ -25,9 +25,17 @@ fn animate(canvas: HTMLCanvasElement) {
     now = await Window.next_frame()
 
     // A hidden tab gets no frames, so the gap is limited.
-    @scene.advance(game.climb, @figures, min(now - last_frame, 250.0) / 1000.0)
+    advance(min(now - last_frame, 250.0) / 1000.0)
     last_frame = now
     if canvas.client_width > 0 and canvas.client_height > 0 { paint(canvas, brush) }
+  }
+}
+
+fn advance(seconds: F64) {
+  if Window.matches_media("(prefers-reduced-motion: reduce)") {
+    @scene.settle(game.climb)
+  } else {
+    @scene.advance(game.climb, @figures, seconds)
   }
 }
 

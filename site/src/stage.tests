@@ -93,3 +93,11 @@ test "the maker sits up when the puppet arrives, and not before" {
   wait(8s)
   expect peg_color(tab, column, row) == "ded9d2"
 }
+
+test "with reduced motion, the puppet is on its pegs at once" {
+  tab = open_game()
+  tab.set_reduced_motion(true)
+  climb(tab, "wake little")
+  wait(500ms)
+  expect peg_color(tab, 7, 5) == left_foot and peg_color(tab, 8, 0) == plain
+}

@@ -8,6 +8,7 @@ import ../scene/camera { Frame, bench_y }
 import ../scene/figure { Figure }
 import ../scene/point { center_of }
 import ../scene/scene { Scene }
+import ./air { paint_confetti, paint_dust, paint_gloom }
 import ./bench { paint_bench }
 import ./brush { Brush }
 import ./furniture { paint_prop }
@@ -15,6 +16,8 @@ import ./ghost { paint_ghost }
 import ./pegs { paint_choice, paint_letter, paint_peg_shadows, paint_pegs, paint_taken }
 import ./puppet { Mood, color_of, paint_grip, paint_puppet }
 import ./room { paint_room }
+
+const confetti_seconds = 5.0
 
 // What the picture tells the player about the draft.
 pub data Cues { choices: List<Choice>, is_worried: Bool }
@@ -31,6 +34,7 @@ pub fn paint_picture(
   paint_workshop(brush, frame, wall, scene)
   paint_peg_shadows(brush, frame, wall.board)
   paint_pegs(brush, frame, wall.board)
+  for cord in scene.cords { brush.line(cord.points(), 2.4, "#efe6cf") }
   paint_puppet(brush, figure, scene.head, mood_of(climb, scene, cues))
 
   // While the ghost is out, the letters behind the puppet show through it.
@@ -44,11 +48,19 @@ pub fn paint_picture(
   for choice in cues.choices {
     paint_choice(brush, choice, color_of(climb.ghost.next), scene.seconds)
   }
+
+  if climb.is_finished() and 0.0 < scene.seconds_home < confetti_seconds {
+    letters = climb.words().join("")
+    opacity = confetti_seconds - scene.seconds_home
+    brush.faded(opacity, () => paint_confetti(brush, figure.chest(), letters, scene.seconds_home))
+  }
 }
 
 fn paint_workshop(brush: Brush, frame: Frame, wall: Wall, scene: Scene) {
   bench = bench_y(wall.board)
   paint_room(brush, frame, bench)
+  paint_gloom(brush, frame)
+  paint_dust(brush, frame, scene.seconds)
   for prop in wall.props {
     if frame.is_near(center_of(prop.center).y, 260.0) { paint_prop(brush, prop, scene.seconds) }
   }

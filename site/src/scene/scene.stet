@@ -1,37 +1,69 @@
 // Everything in the picture that moves. It trails a little behind the climb, and never changes it.
 import ../rules/climb { Climb }
+import ../rules/pose { Limb }
+import ./cord { Cord }
 import ./figure { Figure, upright_head }
 import ./performer { Performer, figures_of }
 import ./point { Point, easing }
 
+// The camera looks this far above the chest.
 const look_ahead = 70.0
+
+// After this many seconds, nothing is still easing.
+const long_enough = 100.0
 
 pub data Scene {
   performer: Performer,
+  cords: List<Cord>,
+  head: Point = upright_head,
   ghost: Figure,
   ghost_opacity: F64 = 0.0,
   focus_y: F64,
   // The camera leaves the puppet alone while the player is looking along the wall.
   is_scouting: Bool = false,
-  head: Point = upright_head,
   // How far the maker has woken, from 0 to 1.
   waking: F64 = 0.0,
   seconds: F64 = 0.0,
+  seconds_home: F64 = 0.0,
 }
 
 pub fn Scene.new(climb: Climb) -> Scene {
   performer = Performer.at_end_of(figures_of(climb))
-  Scene { performer, ghost: performer.figure(), focus_y: performer.figure().chest().y }
+  puppet = performer.figure()
+  cords = List.filled_by(4, i => Cord(knots_of(puppet)[i], [11, 8, 7, 9][i]))
+  Scene { performer, cords, ghost: puppet, focus_y: puppet.chest().y }
 }
 
-pub fn Scene.advance(edit self, climb: Climb, figures: [Figure], seconds: F64) {
+// The strings were tied to the hands and the knees.
+fn knots_of(puppet: Figure) -> List<Point> {
+  Limb.all.map(limb => if limb.is_hand() { puppet.end(limb) } else { puppet.hinge(limb) })
+}
+
+// Returns true at the moment that a step lands.
+pub fn Scene.advance(edit self, climb: Climb, figures: [Figure], seconds: F64) -> ignorable Bool {
+  has_landed = @performer.advance(figures, seconds)
+  is_home = climb.is_finished() and @performer.has_caught_up(figures)
   @seconds += seconds
-  @performer.advance(figures, seconds)
+  @seconds_home = if is_home { @seconds_home + seconds } else { 0.0 }
+  @ease(climb, is_home, seconds)
+  for i, knot in knots_of(@performer.figure()) {
+    @cords[i].swing(knot, 170.0 * (1.3 * @seconds + F64(i)).sin(), seconds)
+  }
+
+  has_landed
+}
+
+// Puts everything straight where it belongs, for someone who has asked for less motion.
+pub fn Scene.settle(edit self, climb: Climb) {
+  self = Scene { ..Scene(climb), focus_y: @focus_y, is_scouting: @is_scouting }
+  @ease(climb, climb.is_finished(), long_enough)
+}
+
+fn Scene.ease(edit self, climb: Climb, is_home: Bool, seconds: F64) {
   puppet = @performer.figure()
   @head = @head.toward(puppet.head_offset(climb.board), easing(7.0, seconds))
   @ghost = @ghost.toward(Figure.of(climb.ghost), easing(14.0, seconds))
   @ghost_opacity = fade(@ghost_opacity, not climb.draft.is_empty(), easing(8.0, seconds))
-  is_home = climb.is_finished() and @performer.has_caught_up(figures)
   @waking = fade(@waking, is_home, easing(3.0, seconds))
   if not @is_scouting {
     subject = if climb.draft.is_empty() { puppet.chest() } else { @ghost.chest() }
