@@ -1,3 +1,5 @@
+import widgets/dialog
+import widgets/toasts
 import ./game
 import ./panel/panel { Panel }
 import ./rules/dictionary { Letter }
@@ -20,6 +22,8 @@ view Page() {
     </header>
     <div class="stage"><Stage/></div>
     <Panel/>
+    <dialog.ConfirmDialog/>
+    <toasts.ToastList/>
   </main>
 }
 

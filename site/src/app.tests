@@ -110,6 +110,11 @@ test "words can be undone one at a time, or all at once" {
   spell(tab, "pu")
   tab.click("Undo word")
   expect draft(tab) == "" and score(tab) == "5 1 4"
+  climb(tab, "little")
   tab.click("Start over")
+  tab.click("Keep climbing")
+  expect score(tab) == "1 2 4"
+  tab.click("Start over")
+  tab.click("Drop")
   expect score(tab) == "6 0 4" and tab.is_disabled("Undo word")
 }

@@ -1,15 +1,20 @@
 // The climb that's under way, and everything that a player can do to it.
 import ./remarks { Remark }
-import ./rules/advice { choices_for }
+import ./rules/advice { choices_for, hinted_draft, plan_for }
 import ./rules/climb { Climb }
 import ./rules/dictionary { Letter }
 import ./rules/levels { nights }
 import ./rules/pose { Spot }
 import ./rules/search { playable_moves }
+import ./rules/stars { Result }
 
 pub var level = nights[0]
 pub live wall = @level.wall()
 pub var climb = Climb(@wall.board)
+var hints = 0
+
+// The climb that hints have been following.
+var plan = @wall.verse
 
 // The answer to the player's last action, if it needed one.
 var reply: Remark? = none
@@ -22,6 +27,7 @@ pub live choices = choices_for(@climb, @moves)
 pub live can_climb = @climb.refusal() is none
 pub live remark = @reply else remarks.on_draft(@climb, @moves)
 pub live rows_left = Int(@wall.board.top_row) - @pose.hand_row()
+pub live result = Result { words: @climb.moves.size, par: @wall.par(), hints: @hints }
 
 pub fn add_letter(letter: Letter) {
   @reply = none
@@ -65,4 +71,24 @@ pub fn take_back() {
 pub fn start_over() {
   @reply = none
   @climb = Climb(@wall.board)
+  @hints = 0
+  @plan = @wall.verse
+}
+
+// Spells one more letter of a word that leads to the top. It's free if it changes nothing.
+pub fn give_hint() {
+  found = (plan_for(@climb, @plan) else plan_for(@climb, @wall.verse)) else {
+    @reply = remarks.complaint("The puppet can't see a way up from here. Undo a word.")
+    return
+  }
+
+  draft = hinted_draft(@climb.draft, found[@climb.moves.size])
+  @plan = found
+  @reply = none
+  if draft == @climb.draft {
+    @reply = Remark { text: "{draft.upper_ascii()} leads to the top. Press Climb.", tone: :good }
+  } else {
+    @hints += 1
+    @climb.respell(draft)
+  }
 }

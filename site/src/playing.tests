@@ -22,4 +22,6 @@ pub fn draft(tab: BrowserTab) -> Text { tab.texts(css(".slots .filled b")).join(
 pub fn remark(tab: BrowserTab) -> Text { tab.texts(css(".remark")).join("") }
 
 // The rows to go, the words climbed and the par.
-pub fn score(tab: BrowserTab) -> Text { tab.texts(css(".score dd")).join(" ") }
+pub fn score(tab: BrowserTab) -> Text { tab.texts(css(".score dd"))[..3].join(" ") }
+
+pub fn hints(tab: BrowserTab) -> Text { tab.texts(css(".score dd"))[3] }

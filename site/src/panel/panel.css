@@ -9,7 +9,7 @@
 
 .score {
   display: grid;
-  grid-template-columns: repeat(3, 1fr);
+  grid-template-columns: repeat(4, 1fr);
   margin: 0;
   padding: 0.6rem 0;
   border-block: 1px solid #3a2d22;

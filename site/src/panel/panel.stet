@@ -1,12 +1,14 @@
 // What stands beside the picture: the score, the word and the controls.
 import icons { Icon }
+import widgets/dialog
 import ../game
+import ./ending { Ending }
 import ./speller { Speller }
 
 pub view Panel() {
   <div class="panel">
     <Score/>
-    <Speller/>
+    if game.climb.is_finished() { <Ending/> } else { <Speller/> }
     <Tools/>
     <ol class="climbed" aria-label="Words climbed">
       for i, move in game.climb.moves key i { <li>{move.word}</li> }
@@ -19,17 +21,34 @@ view Score() {
     <div><dt>"Rows to go"</dt><dd>"{game.rows_left}"</dd></div>
     <div><dt>"Words"</dt><dd>"{game.climb.moves.size}"</dd></div>
     <div><dt>"Par"</dt><dd>"{game.wall.par()}"</dd></div>
+    <div><dt>"Hints"</dt><dd>"{game.result.hints}"</dd></div>
   </dl>
+}
+
+fn start_over() {
+  if game.climb.moves.size > 1 and not game.climb.is_finished() {
+    question = "Drop back to the floor?"
+    if not await dialog.confirm(question, accept: "Drop", decline: "Keep climbing") { return }
+  }
+
+  game.start_over()
 }
 
 view Tools() {
   live is_at_start = game.climb.moves.is_empty()
 
   <div class="tools">
+    <button class="ghost" disabled={game.climb.is_finished()} on.click={game.give_hint()}>
+      <Icon name={icons.lightbulb}/>"Hint"
+    </button>
     <button class="ghost" disabled={@is_at_start} on.click={game.take_back()}>
       <Icon name={icons.undo_2}/>"Undo word"
     </button>
-    <button class="ghost" disabled={@is_at_start} on.click={game.start_over()}>
+    <button
+      class="ghost"
+      disabled={@is_at_start and game.result.hints == 0}
+      on.click={await start_over()}
+    >
       <Icon name={icons.rotate_ccw}/>"Start over"
     </button>
   </div>
