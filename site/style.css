@@ -19,6 +19,7 @@ body { margin: 0; background: #1b1410 }
   display: grid;
   grid-template: "stage header" auto "stage panel" minmax(0, 1fr) / minmax(0, 1fr) 28rem;
   height: 100dvh;
+  background: #1b1410;
   color: var(--cream);
   outline: none;
 }
@@ -27,7 +28,3 @@ body { margin: 0; background: #1b1410 }
 .stage canvas { position: absolute; width: 100%; height: 100%; touch-action: none }
 
 button { touch-action: manipulation }
-
-.game > header { grid-area: header; padding: var(--margin) var(--margin) var(--air); text-align: center }
-h1 { margin: 0; font-size: 1.8rem; color: var(--gold) }
-hgroup p { margin: 0.2rem 0 0; font: italic 1.05rem var(--font-heading); color: var(--faded) }

@@ -1,6 +1,7 @@
 import widgets/dialog
 import widgets/toasts
 import ./game
+import ./panel/header { Header }
 import ./panel/panel { Panel }
 import ./rules/dictionary { Letter }
 import ./stage { Stage }
@@ -14,12 +15,7 @@ view Page() {
     on.keydown={press(event)}
     on.mousedown.prevent={Window.focus("game")}
   >
-    <header>
-      <hgroup>
-        <h1>"The Marionette Climbs"</h1>
-        <p>"{game.level.heading} · {game.level.title}"</p>
-      </hgroup>
-    </header>
+    <Header/>
     <div class="stage"><Stage/></div>
     <Panel/>
     <dialog.ConfirmDialog/>

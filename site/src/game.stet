@@ -1,17 +1,22 @@
 // The climb that's under way, and everything that a player can do to it.
+import storage
 import ./remarks { Remark }
 import ./rules/advice { choices_for, hinted_draft, plan_for }
 import ./rules/climb { Climb }
 import ./rules/dictionary { Letter }
-import ./rules/levels { nights }
+import ./rules/levels { Level, nights }
 import ./rules/pose { Spot }
+import ./rules/progress { Attempt, Best, Progress }
 import ./rules/search { playable_moves }
 import ./rules/stars { Result }
 
-pub var level = nights[0]
+live saved = storage.slot("progress", Progress {})
+pub live records = @saved.value
+
+pub var level = levels.find(@records.current) else nights[0]
 pub live wall = @level.wall()
-pub var climb = Climb(@wall.board)
-var hints = 0
+pub var climb = Climb.replay(@wall.board, @records.attempt(@level.id).words)
+var hints = @records.attempt(@level.id).hints
 
 // The climb that hints have been following.
 var plan = @wall.verse
@@ -28,6 +33,33 @@ pub live can_climb = @climb.refusal() is none
 pub live remark = @reply else remarks.on_draft(@climb, @moves)
 pub live rows_left = Int(@wall.board.top_row) - @pose.hand_row()
 pub live result = Result { words: @climb.moves.size, par: @wall.par(), hints: @hints }
+
+// Goes to a wall, at the place where the puppet was left on it.
+pub fn open(chosen: Level) {
+  attempt = @records.attempt(chosen.id)
+  @level = chosen
+  resume(attempt)
+}
+
+fn resume(attempt: Attempt) {
+  @climb = Climb.replay(@wall.board, attempt.words)
+  @hints = attempt.hints
+  @plan = @wall.verse
+  @reply = none
+  save()
+}
+
+fn save() {
+  id = @level.id
+  attempt = Attempt { words: @climb.words(), hints: @hints }
+  best = Best { stars: @result.stars(), words: @result.words }
+  is_finished = @climb.is_finished()
+  @saved.change(it => {
+    it.current = id
+    it.attempts[id] = attempt
+    if is_finished { it.record_finish(id, best) }
+  })
+}
 
 pub fn add_letter(letter: Letter) {
   @reply = none
@@ -61,19 +93,16 @@ pub fn play() {
   if @climb.draft.is_empty() { return }
   @reply = none
   @climb.play() catch refusal { @reply = remarks.on_refused_word(@climb, refusal) }
+  save()
 }
 
 pub fn take_back() {
   @reply = none
   @climb.take_back()
+  save()
 }
 
-pub fn start_over() {
-  @reply = none
-  @climb = Climb(@wall.board)
-  @hints = 0
-  @plan = @wall.verse
-}
+pub fn start_over() { resume(Attempt {}) }
 
 // Spells one more letter of a word that leads to the top. It's free if it changes nothing.
 pub fn give_hint() {
@@ -90,5 +119,6 @@ pub fn give_hint() {
   } else {
     @hints += 1
     @climb.respell(draft)
+    save()
   }
 }

@@ -1,4 +1,5 @@
-import test_tabs { css }
+import test_tabs { BrowserTab, css, open_blank_tab }
+import time
 import ./playing { draft, open_game, score, spell }
 
 with test_tabs
@@ -50,4 +51,88 @@ test "the ending gives the stars and the verse, and a result to copy" {
   expect tab.texts(css("q")) == ["wake little puppet"]
   tab.click("Copy result")
   expect tab.copied() == "The Marionette Climbs, Night 1: The Floor\n★★★ 3 words, par 4"
+}
+
+fn choose_wall(tab: BrowserTab, title: Str) {
+  tab.click(css(".wall-name"))
+  tab.click(css(".walls strong", text: title))
+}
+
+fn wall_records(tab: BrowserTab) -> List<Text> {
+  tab.click(css(".wall-name"))
+  listed = tab.texts(css(".record"))
+  tab.click("Close")
+  listed
+}
+
+test "a climb and its hints outlast a reload, and a visit to another wall" {
+  set_time_limit(2m)
+  tab = open_game()
+  tab.click("Hint")
+  playing.climb(tab, "ake")
+  spell(tab, "li")
+  choose_wall(tab, "The Paint Shelf")
+  expect score(tab) == "16 0 8" and playing.hints(tab) == "0" and draft(tab) == ""
+  tab.reload()
+  expect tab.is_visible("Night 2 · The Paint Shelf")
+  expect wall_records(tab)[..2] == ["Partway up", "Not climbed"]
+  choose_wall(tab, "The Floor")
+  tab.click("Hint")
+  tab.reload()
+  expect score(tab) == "5 1 4" and playing.hints(tab) == "2"
+  tab.click("Undo word")
+  tab.reload()
+  expect score(tab) == "6 0 4"
+}
+
+test "a worse climb leaves the best one on record, and the ending leads to the next night" {
+  set_time_limit(2m)
+  tab = open_game()
+  playing.climb(tab, "wake little puppet")
+  tab.click("Start over")
+  tab.click("Hint")
+  playing.climb(tab, "ake little puppet")
+  expect tab.count(css(".earned")) == 2
+  tab.click("Next night")
+  expect tab.is_visible("Night 2 · The Paint Shelf")
+  expect wall_records(tab)[..2] == ["★★★ 3 words", "Not climbed"]
+}
+
+test "two tabs on different walls don't lose each other's progress" {
+  set_time_limit(2m)
+  (first, second) = (open_game(), open_game())
+  choose_wall(second, "The Paint Shelf")
+  playing.climb(first, "wake little puppet")
+  playing.climb(second, "your")
+  expect first.is_visible("Home in 3 words")
+  expect wall_records(first)[..2] == ["★★★ 3 words", "Partway up"]
+}
+
+test "a save that's been tampered with goes only as far as the rules allow" {
+  tab = open_game()
+  save_text = `{"current":"attic","attempts":{"night-1":{"words":["wake","zebra","little"]}}}`
+  tab.store(:local, "progress", save_text)
+  tab.reload()
+  expect score(tab) == "5 1 4"
+}
+
+test "keys that are pressed in a dialog don't reach the puppet" {
+  tab = open_game()
+  spell(tab, "w")
+  tab.click(css(".wall-name"))
+  spell(tab, "a")
+  tab.press("escape")
+  expect draft(tab) == "W"
+  playing.climb(tab, "ake")
+  expect score(tab) == "5 1 4"
+}
+
+test "today's wall is named for the date, and its verse climbs it" {
+  tab = open_blank_tab()
+  tab.set_time_zone("UTC")
+  tab.visit("/")
+  today = time.date(Clock.now())
+  choose_wall(tab, "{today}")
+  playing.climb(tab, levels.daily(today).recipe.verse)
+  expect tab.is_visible("Home in 6 words") and tab.count(css(".onward button")) == 1
 }

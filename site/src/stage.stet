@@ -20,6 +20,7 @@ live cues = Cues { choices: game.choices, is_worried: game.remark.tone == :bad }
 
 fn animate(canvas: HTMLCanvasElement) {
   brush = Brush { pen: canvas.get_context("2d") else return }
+  @scene = Scene(game.climb)
   var last_frame = await Window.next_frame()
   loop {
     now = await Window.next_frame()
@@ -80,6 +81,7 @@ fn tap(event: PointerEvent) {
 
 pub view Stage() {
   <canvas
+    key={game.level.id}
     role="img"
     aria-label={remarks.on_picture(game.climb, game.choices)}
     on.mount={await animate(element)}

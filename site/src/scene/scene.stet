@@ -1,6 +1,7 @@
 // Everything in the picture that moves. It trails a little behind the climb, and never changes it.
 import ../rules/climb { Climb }
 import ../rules/pose { Limb }
+import ./camera { bench_y }
 import ./cord { Cord }
 import ./figure { Figure, upright_head }
 import ./performer { Performer, figures_of }
@@ -27,11 +28,13 @@ pub data Scene {
   seconds_home: F64 = 0.0,
 }
 
+// A fresh wall is first seen from its top, so that the player knows how far there is to go.
 pub fn Scene.new(climb: Climb) -> Scene {
   performer = Performer.at_end_of(figures_of(climb))
   puppet = performer.figure()
   cords = List.filled_by(4, i => Cord(knots_of(puppet)[i], [11, 8, 7, 9][i]))
-  Scene { performer, cords, ghost: puppet, focus_y: puppet.chest().y }
+  focus_y = if climb.moves.is_empty() { bench_y(climb.board) } else { puppet.chest().y }
+  Scene { performer, cords, ghost: puppet, focus_y }
 }
 
 // The strings were tied to the hands and the knees.
@@ -65,10 +68,15 @@ fn Scene.ease(edit self, climb: Climb, is_home: Bool, seconds: F64) {
   @ghost = @ghost.toward(Figure.of(climb.ghost), easing(14.0, seconds))
   @ghost_opacity = fade(@ghost_opacity, not climb.draft.is_empty(), easing(8.0, seconds))
   @waking = fade(@waking, is_home, easing(3.0, seconds))
-  if not @is_scouting {
-    subject = if climb.draft.is_empty() { puppet.chest() } else { @ghost.chest() }
-    @focus_y += (subject.y - look_ahead - @focus_y) * easing(3.5, seconds)
-  }
+  if not @is_scouting { @follow(climb, seconds) }
+}
+
+// The camera lingers over its first view, unless the player has begun.
+fn Scene.follow(edit self, climb: Climb, seconds: F64) {
+  subject = if climb.draft.is_empty() { @performer.figure().chest() } else { @ghost.chest() }
+  has_begun = not (climb.moves.is_empty() and climb.draft.is_empty())
+  haste = if has_begun { 1.0 } else { min(1.0, (@seconds + seconds) / 2.5).powi(2) }
+  @focus_y += (subject.y - look_ahead - @focus_y) * easing(3.5 * haste, seconds)
 }
 
 // Moves a level toward 1 or toward 0.

@@ -1,0 +1,15 @@
+import icons { Icon }
+import ../game
+import ./walls { WallChooser }
+
+pub view Header() {
+  var is_choosing = false
+
+  <header>
+    <h1>"The Marionette Climbs"</h1>
+    <button class="ghost wall-name" aria-haspopup="dialog" on.click={@is_choosing = true}>
+      "{game.level.heading} · {game.level.title}"<Icon name={icons.chevron_down}/>
+    </button>
+  </header>
+  if @is_choosing { <WallChooser on.close={@is_choosing = false}/> }
+}
