@@ -1,5 +1,6 @@
 import widgets/dialog
 import widgets/toasts
+import widgets/tooltips
 import ./game
 import ./panel/header { Header }
 import ./panel/panel { Panel }
@@ -20,6 +21,7 @@ view Page() {
     <Panel/>
     <dialog.ConfirmDialog/>
     <toasts.ToastList/>
+    <tooltips.Tooltips/>
   </main>
 }
 

@@ -118,3 +118,11 @@ test "words can be undone one at a time, or all at once" {
   tab.click("Drop")
   expect score(tab) == "6 0 4" and tab.is_disabled("Undo word")
 }
+
+test "muting is remembered" {
+  tab = open_game()
+  expect tab.attribute("Mute", "aria-pressed") == "false"
+  tab.click("Mute")
+  tab.reload()
+  expect tab.attribute("Mute", "aria-pressed") == "true"
+}

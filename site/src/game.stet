@@ -9,6 +9,7 @@ import ./rules/pose { Spot }
 import ./rules/progress { Attempt, Best, Progress }
 import ./rules/search { playable_moves }
 import ./rules/stars { Result }
+import ./sound
 
 live saved = storage.slot("progress", Progress {})
 pub live records = @saved.value
@@ -61,11 +62,20 @@ fn save() {
   })
 }
 
+fn refuse(take reason: Remark) {
+  @reply = reason
+  sound.refuse()
+}
+
 pub fn add_letter(letter: Letter) {
-  @reply = none
+  limb = @climb.ghost.next
   @climb.add_letter(letter) catch refusal {
-    @reply = remarks.on_refused_letter(@climb, letter, refusal)
+    refuse(remarks.on_refused_letter(@climb, letter, refusal))
+    return
   }
+
+  @reply = none
+  sound.pluck(Int(@climb.ghost.holds.spot(limb).row) - @pose.hand_row())
 }
 
 // Tapping a peg types its letter, as long as that would take the limb to this very peg.
@@ -75,7 +85,7 @@ pub fn pick_peg(spot: Spot) {
   if @wall.board.choose(@climb.ghost, letter) == spot {
     add_letter(letter)
   } else {
-    @reply = remarks.on_refused_peg(@climb, spot, letter)
+    refuse(remarks.on_refused_peg(@climb, spot, letter))
   }
 }
 
@@ -92,7 +102,7 @@ pub fn clear_draft() {
 pub fn play() {
   if @climb.draft.is_empty() { return }
   @reply = none
-  @climb.play() catch refusal { @reply = remarks.on_refused_word(@climb, refusal) }
+  @climb.play() catch refusal { refuse(remarks.on_refused_word(@climb, refusal)) }
   save()
 }
 
@@ -107,7 +117,7 @@ pub fn start_over() { resume(Attempt {}) }
 // Spells one more letter of a word that leads to the top. It's free if it changes nothing.
 pub fn give_hint() {
   found = (plan_for(@climb, @plan) else plan_for(@climb, @wall.verse)) else {
-    @reply = remarks.complaint("The puppet can't see a way up from here. Undo a word.")
+    refuse(remarks.complaint("The puppet can't see a way up from here. Undo a word."))
     return
   }
 

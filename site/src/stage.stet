@@ -9,6 +9,7 @@ import ./scene/camera { Camera }
 import ./scene/point { center_of }
 import ./scene/performer { figures_of }
 import ./scene/scene { Scene }
+import ./sound
 
 // A tap counts if it's this near a peg's center, which is more than the peg's own radius.
 const tap_radius = 44.0
@@ -33,11 +34,14 @@ fn animate(canvas: HTMLCanvasElement) {
 }
 
 fn advance(seconds: F64) {
+  was_asleep = not @scene.is_maker_awake()
   if Window.matches_media("(prefers-reduced-motion: reduce)") {
     @scene.settle(game.climb)
-  } else {
-    @scene.advance(game.climb, @figures, seconds)
+  } else if @scene.advance(game.climb, @figures, seconds) {
+    sound.knock()
   }
+
+  if was_asleep and @scene.is_maker_awake() { sound.lullaby() }
 }
 
 fn paint(canvas: HTMLCanvasElement, brush: Brush) {

@@ -1,5 +1,6 @@
 import icons { Icon }
 import ../game
+import ../sound
 import ./walls { WallChooser }
 
 pub view Header() {
@@ -9,6 +10,15 @@ pub view Header() {
     <h1>"The Marionette Climbs"</h1>
     <button class="ghost wall-name" aria-haspopup="dialog" on.click={@is_choosing = true}>
       "{game.level.heading} · {game.level.title}"<Icon name={icons.chevron_down}/>
+    </button>
+    <button
+      class="ghost icon"
+      aria-label="Mute"
+      data-tip="Mute"
+      aria-pressed={sound.is_muted}
+      on.click={sound.toggle()}
+    >
+      <Icon name={if sound.is_muted { icons.volume_x } else { icons.volume_2 }}/>
     </button>
   </header>
   if @is_choosing { <WallChooser on.close={@is_choosing = false}/> }

@@ -34,8 +34,11 @@ pub fn Scene.new(climb: Climb) -> Scene {
   puppet = performer.figure()
   cords = List.filled_by(4, i => Cord(knots_of(puppet)[i], [11, 8, 7, 9][i]))
   focus_y = if climb.moves.is_empty() { bench_y(climb.board) } else { puppet.chest().y }
-  Scene { performer, cords, ghost: puppet, focus_y }
+  waking = if climb.is_finished() { 1.0 } else { 0.0 }
+  Scene { performer, cords, ghost: puppet, focus_y, waking }
 }
+
+pub fn Scene.is_maker_awake(self) -> Bool { @waking > 0.5 }
 
 // The strings were tied to the hands and the knees.
 fn knots_of(puppet: Figure) -> List<Point> {
@@ -43,7 +46,7 @@ fn knots_of(puppet: Figure) -> List<Point> {
 }
 
 // Returns true at the moment that a step lands.
-pub fn Scene.advance(edit self, climb: Climb, figures: [Figure], seconds: F64) -> ignorable Bool {
+pub fn Scene.advance(edit self, climb: Climb, figures: [Figure], seconds: F64) -> Bool {
   has_landed = @performer.advance(figures, seconds)
   is_home = climb.is_finished() and @performer.has_caught_up(figures)
   @seconds += seconds
