@@ -28,3 +28,12 @@ body { margin: 0; background: #1b1410 }
 .stage canvas { position: absolute; width: 100%; height: 100%; touch-action: none }
 
 button { touch-action: manipulation }
+
+@media (max-width: 50rem), (max-height: 34rem) {
+  :root { --air: 0.35rem; --margin: 0.5rem; --key-height: 2.4rem }
+  .game { grid-template-columns: minmax(0, 1fr) 23rem }
+}
+
+@media (max-width: 50rem) and (orientation: portrait) {
+  .game { grid-template: "header" auto "stage" minmax(14rem, 1fr) "panel" auto / minmax(0, 1fr) }
+}

@@ -19,7 +19,7 @@ with test_tabs
 test "a word is previewed as it's typed, and climbed at Enter" {
   tab = open_game()
   expect score(tab) == "6 0 4"
-  expect remark(tab) == "Pick a lit letter for the left hand."
+  expect remark(tab) == "Spell a word from the lit pegs to climb. Try WAKE."
   spell(tab, "Wa")
   expect remark(tab) == "Pick a lit letter for the left foot."
   spell(tab, "ke")
@@ -125,4 +125,29 @@ test "muting is remembered" {
   tab.click("Mute")
   tab.reload()
   expect tab.attribute("Mute", "aria-pressed") == "true"
+}
+
+test "the help opens and closes, and typing carries on afterward" {
+  tab = open_game()
+  spell(tab, "wa")
+  tab.click("Help")
+  expect tab.is_visible("Only a word makes the puppet climb.")
+  tab.click("Got it")
+  climb(tab, "ke")
+  expect score(tab) == "5 1 4"
+}
+
+test "on a phone, the wall and all the controls fit on the screen together" {
+  tab = open_game()
+  tab.resize(360, 700)
+  (wall, hint) = (tab.bounding_box(css("canvas")), tab.bounding_box("Hint"))
+  expect not tab.overflows_horizontally(css("html"))
+  expect wall.height > 300.0 and hint.y + hint.height <= 700.0
+}
+
+test "random clicks and keys never break the page" {
+  set_time_limit(2m)
+  tab = open_game()
+  tab.run_random_steps(60)
+  expect tab.count(css("canvas")) == 1
 }

@@ -31,7 +31,15 @@ live moves = playable_moves(@wall.board, @pose)
 
 pub live choices = choices_for(@climb, @moves)
 pub live can_climb = @climb.refusal() is none
-pub live remark = @reply else remarks.on_draft(@climb, @moves)
+live is_newcomer = @level == nights[0] and not @climb.has_begun()
+
+live prompt = if @is_newcomer {
+  remarks.welcome(@wall.verse[0])
+} else {
+  remarks.on_draft(@climb, @moves)
+}
+
+pub live remark = @reply else @prompt
 pub live rows_left = Int(@wall.board.top_row) - @pose.hand_row()
 pub live result = Result { words: @climb.moves.size, par: @wall.par(), hints: @hints }
 

@@ -12,6 +12,10 @@ pub fn complaint(take text: Text) -> Remark { Remark { text, tone: :bad } }
 
 pub fn capital(letter: u8) -> Text { "{Char(letter)}".upper_ascii() }
 
+pub fn welcome(first_word: Str) -> Remark {
+  Remark { text: "Spell a word from the lit pegs to climb. Try {first_word.upper_ascii()}." }
+}
+
 // `moves` are the words that can be played from the puppet's pose.
 pub fn on_draft(climb: Climb, moves: [Move]) -> Remark {
   word = climb.draft.upper_ascii()

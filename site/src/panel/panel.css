@@ -22,7 +22,6 @@
 .tools { display: flex; justify-content: center; gap: 0.25rem }
 
 .climbed { display: flex; flex-wrap: wrap; justify-content: center; gap: 0.35rem; margin: 0; padding: 0; list-style: none }
-.climbed:empty { display: none }
 
 .climbed li {
   margin: 0;
@@ -32,4 +31,14 @@
   font: 0.8rem var(--font-heading);
   letter-spacing: 0.05em;
   text-transform: uppercase;
+}
+
+.story { margin: 0.5rem 1rem; font: italic 1rem/1.6 var(--font-heading); color: var(--faded); text-align: center }
+
+@media (max-width: 50rem), (max-height: 34rem) {
+  .score { display: flex; justify-content: space-around; padding: 0.3rem 0 }
+  .score div { flex-direction: row; align-items: baseline; gap: 0.35rem }
+  .score dd { font-size: 1.05rem }
+  .tools button { min-height: 2.25rem; padding-inline: 0.5rem }
+  .story, .climbed { display: none }
 }

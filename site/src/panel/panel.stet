@@ -10,10 +10,21 @@ pub view Panel() {
     <Score/>
     if game.climb.is_finished() { <Ending/> } else { <Speller/> }
     <Tools/>
+    <Story/>
+  </div>
+}
+
+view Story() {
+  if game.climb.moves.is_empty() {
+    <p class="story">
+      "Its strings are cut, and its maker sleeps at the bench above. "
+      "Each letter moves one limb, but only a whole word can lift a puppet."
+    </p>
+  } else {
     <ol class="climbed" aria-label="Words climbed">
       for i, move in game.climb.moves key i { <li>{move.word}</li> }
     </ol>
-  </div>
+  }
 }
 
 view Score() {

@@ -68,3 +68,7 @@
 .keys .erase { width: 11% }
 .keys .climb { width: 17.3%; font: bold 0.9rem var(--font-sans) }
 .keys .ready { background: #8fe09a; color: var(--ink); box-shadow: 0 0 18px -3px #8fe09a }
+
+@media (max-width: 50rem), (max-height: 34rem) {
+  .remark { min-height: 2.4em; font-size: 0.85rem; line-height: 1.2 }
+}

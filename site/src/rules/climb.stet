@@ -31,6 +31,8 @@ pub fn Climb.new(take board: Board) -> Climb { Climb { board } }
 // Where the puppet itself is.
 pub fn Climb.pose(self) -> Pose { pose_after(@moves) }
 
+pub fn Climb.has_begun(self) -> Bool { not (@moves.is_empty() and @draft.is_empty()) }
+
 pub fn Climb.is_finished(self) -> Bool { @board.is_at_top(@pose()) }
 
 pub fn Climb.words(self) -> List<Text> { @moves.map(move => move.word) }

@@ -77,8 +77,7 @@ fn Scene.ease(edit self, climb: Climb, is_home: Bool, seconds: F64) {
 // The camera lingers over its first view, unless the player has begun.
 fn Scene.follow(edit self, climb: Climb, seconds: F64) {
   subject = if climb.draft.is_empty() { @performer.figure().chest() } else { @ghost.chest() }
-  has_begun = not (climb.moves.is_empty() and climb.draft.is_empty())
-  haste = if has_begun { 1.0 } else { min(1.0, (@seconds + seconds) / 2.5).powi(2) }
+  haste = if climb.has_begun() { 1.0 } else { min(1.0, (@seconds + seconds) / 2.5).powi(2) }
   @focus_y += (subject.y - look_ahead - @focus_y) * easing(3.5 * haste, seconds)
 }
 

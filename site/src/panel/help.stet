@@ -1,0 +1,30 @@
+import widgets/dialog
+import ../rules/dictionary { longest_word, shortest_word }
+
+pub view Help(on.close) {
+  <dialog.Dialog aria-label="How to play" on.close={on.close()}>
+    <h2 tabindex="-1" autofocus>"How to play"</h2>
+    <p>
+      <strong>"Each letter moves one limb: "</strong>
+      "left hand, right hand, left foot, right foot, and round again. The limb takes the highest "
+      "free peg in reach that bears the letter, and a ghost shows where you'd end up."
+    </p>
+    <p>
+      <strong>"Only a word makes the puppet climb. "</strong>
+      "It needs {shortest_word} to {longest_word} letters, and has to end in a pose from which "
+      "another word can begin. Pegs in reach have a ring, and those that lead to a word are lit."
+    </p>
+    <p>
+      <strong>"End a word with a hand on the top row, "</strong>
+      "in as few words as you can. Long words and high pegs climb fastest. Bring the feet along, "
+      "or the hands will run out of reach."
+    </p>
+    <p class="muted">
+      "Type, or tap the pegs. " <kbd>"Enter"</kbd> " climbs, " <kbd>"Backspace"</kbd>
+      " deletes a letter, and "
+      <kbd>"Esc"</kbd>
+      " clears them all. Drag or scroll a tall wall to look ahead."
+    </p>
+    <footer><button class="primary" on.click={on.close()}>"Got it"</button></footer>
+  </dialog.Dialog>
+}
