@@ -27,6 +27,7 @@ body { margin: 0; background: #1b1410 }
 .stage { grid-area: stage; position: relative }
 .stage canvas { position: absolute; width: 100%; height: 100%; touch-action: none }
 
+h2 { font-family: var(--font-heading); outline: none }
 button { touch-action: manipulation }
 
 @media (max-width: 50rem), (max-height: 34rem) {

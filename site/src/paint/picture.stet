@@ -41,7 +41,10 @@ pub fn paint_picture(
   around = Frame { ..frame, top: figure.chest().y - 200.0, bottom: figure.chest().y + 200.0 }
   brush.faded(0.85 * scene.ghost_opacity, () => paint_pegs(brush, around, wall.board))
   paint_grips(brush, figure, wall.board)
-  brush.faded(scene.ghost_opacity, () => paint_ghost(brush, scene.ghost, cues.is_worried))
+  brush.faded(
+    scene.ghost_opacity,
+    () => paint_ghost(brush, scene.ghost, scene.ghost_head, cues.is_worried),
+  )
 
   // The pegs that matter for the next letter go over everything, so that no limb hides them.
   paint_ghost_holds(brush, climb)

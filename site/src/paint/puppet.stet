@@ -16,31 +16,29 @@ pub type Mood = hopeful | blinking | worried | joyful
 
 const pine = "#ecc48e"
 const jacket = "#c23b34"
+const breeches = "#35609c"
 pub const torso = "M-27-52Q0-60 27-52Q39-46 34-22Q24 10 29 44Q0 62-29 44Q-24 10-34-22Q-39-46-27-52Z"
 
-// `head` is measured from the chest.
+// `head` is measured from the chest. Forearms and shins go in front of the body, so that even in a
+// tangle each mitten and boot can be traced to its limb.
 pub fn paint_puppet(brush: Brush, figure: Figure, head: Point, mood: Mood) {
-  paint_limb(brush, figure, :left_foot)
-  paint_limb(brush, figure, :right_foot)
-  paint_limb(brush, figure, :left_hand)
-  paint_limb(brush, figure, :right_hand)
-  brush.placed(figure.chest(), () => {
-    paint_bone(brush, point(0.0, -48.0), head, 11.0, pine)
-    paint_torso(brush)
-    brush.placed(head, () => paint_head(brush, mood), angle: head.x / 90.0)
-  })
+  chest = figure.chest()
+  for limb in reverse Limb.all {
+    cloth = if limb.is_hand() { jacket } else { breeches }
+    paint_bone(brush, figure.joint(limb), figure.hinge(limb), 21.0, cloth)
+  }
+
+  paint_bone(brush, chest + point(0.0, -48.0), chest + head, 11.0, pine)
+  brush.placed(chest, () => paint_torso(brush))
+  for limb in reverse Limb.all {
+    paint_lower_limb(brush, figure.hinge(limb), figure.end(limb))
+  }
+
+  brush.placed(chest + head, () => paint_head(brush, mood), angle: head.x / 90.0)
 }
 
-fn paint_limb(brush: Brush, figure: Figure, limb: Limb) {
-  hinge = figure.hinge(limb)
-  paint_bone(brush, hinge, figure.end(limb), 15.0, pine)
-  paint_bone(
-    brush,
-    figure.joint(limb),
-    hinge,
-    21.0,
-    if limb.is_hand() { jacket } else { "#35609c" },
-  )
+fn paint_lower_limb(brush: Brush, hinge: Point, end: Point) {
+  paint_bone(brush, hinge, end, 15.0, pine)
   brush.disc(hinge, 13.5, ink)
   brush.disc(hinge, 11.0, pine)
   brush.disc(hinge, 3.5, "#8a5a24")
@@ -55,7 +53,7 @@ fn paint_bone(brush: Brush, from: Point, to: Point, width: F64, color: Str) {
 
 fn paint_torso(brush: Brush) {
   brush.outlined(torso, jacket)
-  brush.fill("M-27 22H27L29 44Q0 62-29 44Z", "#35609c")
+  brush.fill("M-27 22H27L29 44Q0 62-29 44Z", breeches)
   brush.box(-28.0, 17.0, 56.0, 9.0, ink)
   brush.box(-6.0, 15.0, 12.0, 13.0, "#f2bd52", corner: 2.0)
   for y in [-22.0, -4.0] { brush.disc(point(0.0, y), 4.5, "#f2bd52") }

@@ -17,10 +17,10 @@ pub fn paint_room(brush: Brush, frame: Frame, bench_y: F64) {
   if frame.is_near(floor_y, 120.0) { paint_floor(brush, frame) }
 }
 
-// The numbers of the tiles of a given size that it takes to cover a stretch.
+// The numbers of the tiles of a given size that cover a stretch, and one more.
 fn tiles(from: F64, to: F64, size: F64) -> List<Int> {
   first = (from / size).floor().to_int_clamped()
-  List.filled_by(((to - from) / size).to_int_clamped(0, 1000) + 2, i => first + i)
+  List.filled_by(((to - from) / size).to_int_clamped(0, 1000) + 3, i => first + i)
 }
 
 fn paint_wallpaper(brush: Brush, frame: Frame) {

@@ -18,6 +18,7 @@ pub data Scene {
   cords: List<Cord>,
   head: Point = upright_head,
   ghost: Figure,
+  ghost_head: Point = upright_head,
   ghost_opacity: F64 = 0.0,
   focus_y: F64,
   // The camera leaves the puppet alone while the player is looking along the wall.
@@ -69,6 +70,7 @@ fn Scene.ease(edit self, climb: Climb, is_home: Bool, seconds: F64) {
   puppet = @performer.figure()
   @head = @head.toward(puppet.head_offset(climb.board), easing(7.0, seconds))
   @ghost = @ghost.toward(Figure.of(climb.ghost), easing(14.0, seconds))
+  @ghost_head = @ghost_head.toward(@ghost.head_offset(climb.board), easing(7.0, seconds))
   @ghost_opacity = fade(@ghost_opacity, not climb.draft.is_empty(), easing(8.0, seconds))
   @waking = fade(@waking, is_home, easing(3.0, seconds))
   if not @is_scouting { @follow(climb, seconds) }
