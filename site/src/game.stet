@@ -1,7 +1,7 @@
 // The climb that's under way, and everything that a player can do to it.
 import storage
 import ./remarks { Remark }
-import ./rules/advice { choices_for, hinted_draft, plan_for }
+import ./rules/advice { choices_for, completes, hinted_draft, plan_for }
 import ./rules/climb { Climb }
 import ./rules/dictionary { Letter }
 import ./rules/levels { Level, nights }
@@ -124,7 +124,8 @@ pub fn start_over() { resume(Attempt {}) }
 
 // Spells one more letter of a word that leads to the top. It's free if it changes nothing.
 pub fn give_hint() {
-  found = (plan_for(@climb, @plan) else plan_for(@climb, @wall.verse)) else {
+  known = if completes(@wall.verse, @climb) { @wall.verse } else { @plan }
+  found = plan_for(@climb, known) else {
     refuse(remarks.complaint("The puppet can't see a way up from here. Undo a word."))
     return
   }

@@ -3,7 +3,7 @@ import ./board { Board }
 import ./climb { Climb }
 import ./dictionary { Letter, longest_word }
 import ./pose { Pose, Spot }
-import ./search { Move, playable_moves }
+import ./search { Move, spell_out }
 import ./wall { is_solution }
 
 // A search for a way up gives up after trying this many poses, so that the page stays responsive.
@@ -29,7 +29,7 @@ pub fn choices_for(climb: Climb, moves: [Move]) -> List<Choice> {
 }
 
 // Whether a plan begins with the words that have been climbed, and goes on from there to the top.
-fn completes(plan: [Text], climb: Climb) -> Bool {
+pub fn completes(plan: [Text], climb: Climb) -> Bool {
   done = climb.moves.size
   plan.size > done and plan[..done] == climb.words() and is_solution(climb.board, plan)
 }
@@ -56,12 +56,13 @@ fn is_higher(one: Trail, other: Trail) -> Bool {
 }
 
 // Searches from the highest pose found so far. The next word has to begin with `opening`.
+// Dead ends aren't sifted out, which would take most of the time, since they lead nowhere anyway.
 fn find_way_up(climb: Climb, opening: Str) -> List<Text>? {
   var trails = Heap<Trail>(), seen = Set<Pose>()
   trails.push(Trail { words: climb.words(), pose: climb.pose() }, is_higher)
   for tried in 0..search_budget {
     trail = try trails.pop(is_higher)
-    for move in playable_moves(climb.board, trail.pose) {
+    for move in spell_out(climb.board, trail.pose) {
       if seen.has(move.pose) or (tried == 0 and not move.word.starts_with(opening)) { continue }
       words = trail.words + [move.word]
       if climb.board.is_at_top(move.pose) { return words }

@@ -1,4 +1,5 @@
 import ./levels { nights }
+import ./search { playable_moves }
 
 test "a hint adds one letter, and drops any that disagree" {
   expect hinted_draft("", "wake") == "w"
@@ -26,4 +27,23 @@ test "there's no plan if the top is out of reach, or has been reached" {
   wall = nights[0].wall()
   expect plan_for(Climb(Board { ..wall.board, top_row: 30 }), wall.verse) is none
   expect plan_for(Climb.replay(wall.board, wall.verse), wall.verse) is none
+}
+
+test "after a few aimless words, hints lead all the way to the top of every night" {
+  wall = nights[each(0..nights.size)].wall()
+  stride = each(7, 31, 101)
+  var climb = Climb(wall.board), plan = wall.verse
+  for turn in 1..=3 {
+    moves = playable_moves(wall.board, climb.pose())
+    climb.respell(moves[turn * stride % moves.size].word)
+    climb.play()
+  }
+
+  while not climb.is_finished() {
+    plan = plan_for(climb, plan) else panic("no way up after {climb.words().join(" ")}")
+    draft = hinted_draft(climb.draft, plan[climb.moves.size])
+    if draft == climb.draft { climb.play() } else { climb.respell(draft) }
+  }
+
+  expect climb.moves.size <= 3 + 2 * wall.par()
 }

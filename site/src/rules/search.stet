@@ -7,7 +7,7 @@ import ./pose { Pose }
 pub data Move { word: Text, pose: Pose }
 
 // Walks the dictionary and the wall together, and stops once it has found `limit` words.
-fn spell_out(board: Board, start: Pose, limit: Int) -> List<Move> {
+pub fn spell_out(board: Board, start: Pose, limit: Int = Int.max_value()) -> List<Move> {
   var found = List<Move>()
   var pending: List<(Stem, Pose)> = [(Stem.empty(), start)]
   while found.size < limit {
@@ -35,11 +35,11 @@ pub fn may_rest(board: Board, pose: Pose) -> Bool {
   if board.is_at_top(pose) { return true }
 
   // Checking the search's answer here means that the claim doesn't depend on the search.
-  next = spell_out(board, pose, 1).first() else return false
+  next = spell_out(board, pose, limit: 1).first() else return false
   is_word(next.word) and board.follow(pose, next.word) is not none
 }
 
 // Every word that may be played from a pose, in alphabetical order.
 pub fn playable_moves(board: Board, pose: Pose) -> List<Move> {
-  spell_out(board, pose, Int.max_value()).filter(move => may_rest(board, move.pose))
+  spell_out(board, pose).filter(move => may_rest(board, move.pose))
 }
