@@ -101,3 +101,30 @@ test "with reduced motion, the puppet is on its pegs at once" {
   wait(500ms)
   expect peg_color(tab, 7, 5) == left_foot and peg_color(tab, 8, 0) == plain
 }
+
+test "a tall wall can be dragged to see the bench, and typing returns to the puppet" {
+  tab = open_game()
+  tab.set_reduced_motion(true)
+  tab.click(css(".wall-name"))
+  tab.click(css(".walls strong", text: "The Paint Shelf"))
+  height = tab.bounding_box(css("canvas")).height
+  for _ in 0..2 {
+    wait(500ms)
+    tab.point_at(css("canvas"), 50.0, 10.0)
+    tab.pointer_down()
+    tab.point_at(css("canvas"), 50.0, height - 10.0)
+    tab.pointer_up()
+  }
+
+  expect shows_bench(tab)
+  spell(tab, "y")
+  expect not shows_bench(tab)
+}
+
+// A tall wall is shown 1,000 units at a time, and the bench's front is 350 below the ceiling.
+fn shows_bench(tab: BrowserTab) -> Bool {
+  wait(500ms)
+  box = tab.bounding_box(css("canvas"))
+  color = tab.color_at(css("canvas"), box.width / 2.0, 0.35 * box.height)
+  (color.r, color.g, color.b) == (154, 104, 58)
+}
