@@ -30,6 +30,10 @@ body { margin: 0; background: #1b1410 }
 h2 { font-family: var(--font-heading); outline: none }
 button { touch-action: manipulation }
 
+@media (min-width: 100rem) and (min-height: 56rem) {
+  :root { font-size: 125% }
+}
+
 @media (max-width: 50rem), (max-height: 34rem) {
   :root { --air: 0.35rem; --margin: 0.5rem; --key-height: 2.4rem }
   .game { grid-template-columns: minmax(0, 1fr) 23rem }

@@ -13,7 +13,7 @@ pub fn paint_prop(brush: Brush, prop: Prop, seconds: F64) {
       :clock => paint_clock(brush, seconds)
       :shelf => paint_shelf(brush)
       :window => paint_window(brush, seconds)
-      :portrait => paint_portrait(brush)
+      :portrait => paint_portrait(brush, Sitter.all[Int(prop.center.row) % Sitter.all.size])
       :tools => paint_tools(brush)
     }
   })
@@ -67,14 +67,21 @@ fn paint_window(brush: Brush, seconds: F64) {
   brush.outlined("M-84 98h168v12h-168z", "#a06f41")
 }
 
-fn paint_portrait(brush: Brush) {
+// The maker's other puppets, who still have their strings.
+table Sitter | coat: Str | hair: Str | hat_color: Str | hat: Str {
+  queen      | "#8a4a72" | "#7a4420" | "#c0923c"      | "M-18-32v-18l10 9l8-13l8 13l10-9v18z"
+  captain    | "#33558a" | "#b9b2a4" | "#1c1c24"      | "M-42-20Q-20-26 0-54Q20-26 42-20z"
+  jester     | "#a8823a" | "#a8502a" | "#a8423a"      | "M-28-18L-40-50L-12-38L0-60L12-38L40-50L28-18z"
+}
+
+fn paint_portrait(brush: Brush, sitter: Sitter) {
   brush.outlined("M-60-78h120v156h-120z", brass)
   brush.outlined("M-47-65h94v130h-94z", "#2f4a44")
   brush.stroke("M-30-64V44M0-64V-30M30-64V44", 1.5, "#b9ae94")
-  brush.fill("M-38 65Q-36 26 0 26T38 65Z", "#8a4a72")
-  brush.disc(point(0.0, -8.0), 31.0, "#7a4420")
+  brush.fill("M-38 65Q-36 26 0 26T38 65Z", sitter.coat)
+  brush.disc(point(0.0, -8.0), 31.0, sitter.hair)
   brush.disc(point(0.0, 1.0), 25.0, "#d8b98a")
-  brush.fill("M-18-32v-18l10 9l8-13l8 13l10-9v18z", brass)
+  brush.fill(sitter.hat, sitter.hat_color)
   brush.stroke("M-9-4v3M9-4v3M-6 12q6 5 12 0", 3.5, ink)
 }
 

@@ -4,6 +4,7 @@ import ../rules/dictionary { longest_word, shortest_word }
 pub view Help(on.close) {
   <dialog.Dialog aria-label="How to play" on.close={on.close()}>
     <h2 tabindex="-1" autofocus>"How to play"</h2>
+    <p>"The puppet's strings are cut. Spell it up to its maker."</p>
     <p>
       <strong>"Each letter moves one limb: "</strong>
       "left hand, right hand, left foot, right foot, and round again. The limb takes the highest "
@@ -12,7 +13,8 @@ pub view Help(on.close) {
     <p>
       <strong>"Only a word makes the puppet climb. "</strong>
       "It needs {shortest_word} to {longest_word} letters, and has to end in a pose from which "
-      "another word can begin. Pegs in reach have a ring, and those that lead to a word are lit."
+      "another word can begin. The pegs that you can take have a ring, "
+      "and those that lead to a word are lit."
     </p>
     <p>
       <strong>"End a word with a hand on the top row, "</strong>

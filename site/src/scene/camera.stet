@@ -9,7 +9,11 @@ pub const floor_y = 84.0
 
 // The pegs and the posts on either side of them always fit across the canvas.
 const least_width = wall_width + 110.0
+
+// How much of a tall wall is shown. A short canvas shows less, to keep the letters readable.
 const usual_height = 1000.0
+const least_height = 700.0
+
 const floor_depth = 56.0
 const headroom = 330.0
 
@@ -29,12 +33,8 @@ pub fn Camera.new(board: Board, width: F64, height: F64, focus_y: F64) -> Camera
 // Pixels for each unit. A short wall is shown whole if its letters can still be read.
 pub fn Camera.scale(self) -> F64 {
   whole = @height / (floor_y + floor_depth - @top)
-  wanted = if whole >= readable_scale {
-    whole
-  } else {
-    max(@height / usual_height, min(readable_scale, @height / 700.0))
-  }
-
+  partial = readable_scale.clamp(@height / usual_height, @height / least_height)
+  wanted = if whole >= readable_scale { whole } else { partial }
   min(wanted, @width / least_width)
 }
 
