@@ -102,6 +102,9 @@ test "the slots carry the cycle of limbs into the next word" {
   tab = open_game()
   climb(tab, "wake little")
   expect tab.texts(css(".slots small"))[..3] == ["left foot", "right foot", "left hand"]
+  spell(tab, "p")
+  expect tab.texts(css(".slots small"))[..3] == ["left foot", "right foot", "left hand"]
+  expect tab.texts(css(".slots [aria-current] small")) == ["right foot"]
 }
 
 test "words can be undone one at a time, or all at once" {
