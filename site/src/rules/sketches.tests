@@ -17,3 +17,10 @@ pub fn sketch(drawing: Str) -> Board {
 
   Board { pegs, top_row: u8(lines.size - 1) }
 }
+
+// The reverse of `sketch`.
+pub fn drawing_of(board: Board) -> Text {
+  var rows = List.filled(Int(board.top_row) + 1, List.filled(13, u8('.')))
+  for spot, letter in board.pegs { rows[spot.row][spot.column] = letter }
+  rows.reversed().map(row => row.utf8_lossy()).join("\n")
+}
