@@ -51,6 +51,15 @@ pub spec fn leads_to(board: Board, start: Pose, letters: [u8]) -> Pose? {
   board.step(try leads_to(board, start, letters[..letters.size - 1]), last)
 }
 
+// If some letters are in reach, then so are the first few of them.
+pub proof fn passes_through(board: Board, start: Pose, letters: [u8]) {
+  claim if leads_to(board, start, letters) is not none {
+    every count in 0..=letters.size { leads_to(board, start, letters[..count]) is not none }
+  }
+
+  if letters.size > 0 { passes_through(board, start, letters[..letters.size - 1]) }
+}
+
 pub fn Board.follow(self, start: Pose, letters: [u8]) -> Pose? {
   claim result == leads_to(self, start, letters)
 

@@ -1,6 +1,6 @@
 // One attempt at a wall: the words climbed so far, and the one that's being spelled.
-import ./board { Board, leads_to }
-import ./dictionary { is_word, longest_word, shortest_word }
+import ./board { Board, leads_to, passes_through }
+import ./dictionary { are_letters, is_word, longest_word, shortest_word }
 import ./pose { Pose }
 import ./search { Move, has_word_from, may_rest }
 
@@ -25,8 +25,15 @@ pub type Climb {
   }
   // The ghost is where the draft leads.
   claim leads_to(@board, pose_after(@moves), @draft.bytes) == @ghost
+  // The draft is no more than a word's worth of letters, and nothing is spelled from the top.
+  claim are_letters(@draft.bytes) and @draft.size <= longest_word
+  claim @draft.is_empty() or not @board.is_at_top(pose_after(@moves))
 
-pub fn Climb.new(take board: Board) -> Climb { Climb { board } }
+pub fn Climb.new(take board: Board) -> Climb {
+  claim identical(result.board, board) and not result.has_begun()
+
+  Climb { board }
+}
 
 // Where the puppet itself is.
 pub fn Climb.pose(self) -> Pose { pose_after(@moves) }
@@ -54,10 +61,22 @@ pub fn Climb.add_letter(edit self, letter: dictionary.Letter) {
   @draft.push(letter)
 }
 
+// Whether all of these letters could be typed from where the puppet is.
+pub spec fn Climb.can_spell(self, letters: [u8]) -> Bool {
+  (letters.is_empty() or not @is_finished())
+    and are_letters(letters)
+    and letters.size <= longest_word
+    and leads_to(@board, @pose(), letters) is not none
+}
+
 // Replaces the draft with as many of these letters as can be added, from the first.
 pub fn Climb.respell(edit self, letters: Str) {
   claim @moves == old @moves and identical(@board, old @board)
+  claim @draft.bytes.is_prefix_of(letters.bytes)
+  claim @draft == letters or not @can_spell(letters.bytes[..@draft.size + 1])
+  claim (@draft == letters) == @can_spell(letters.bytes)
 
+  proof passes_through(@board, @pose(), letters.bytes)
   @ghost = @pose()
   @draft = ""
   for character in letters.bytes {
@@ -67,7 +86,8 @@ pub fn Climb.respell(edit self, letters: Str) {
 }
 
 pub fn Climb.remove_letter(edit self) {
-  claim @moves == old @moves
+  claim @moves == old @moves and identical(@board, old @board)
+  claim @draft.bytes == (old @draft).bytes[..max((old @draft).size - 1, 0)]
 
   shorter: Text = @draft.first_bytes(max(@draft.size - 1, 0))
   @respell(shorter)
@@ -84,9 +104,10 @@ pub fn Climb.refusal(self) -> WordRefusal? {
 pub fn Climb.play(edit self) {
   claim succeeds == ((old self).refusal() is none)
   claim if succeeds {
-    @pose() == old @ghost and @moves.size == (old @moves).size + 1
+    @pose() == old @ghost and @moves == old @moves + [Move { word: old @draft, pose: old @ghost }]
   }
 
+  claim if succeeds { @draft.is_empty() and identical(@board, old @board) }
   claim if fails { identical(self, old self) }
 
   if @refusal() is some(reason) { fail reason }
@@ -96,6 +117,7 @@ pub fn Climb.play(edit self) {
 
 pub fn Climb.take_back(edit self) {
   claim @moves == (old @moves)[..max((old @moves).size - 1, 0)] and @draft.is_empty()
+  claim identical(@board, old @board)
 
   _ = @moves.pop()
   @draft = ""

@@ -7,6 +7,8 @@ pub const longest_word = 8
 
 pub type Letter = u8 where 'a' <= it <= 'z'
 
+pub fn are_letters(bytes: [u8]) -> Bool { bytes.all(byte => byte is 'a'..='z') }
+
 const word_file: Str = embed "words.txt"
 
 // They're in alphabetical order, so the words that begin alike lie side by side.
