@@ -5,16 +5,16 @@ fn stem_of(letters: Str) -> Stem? {
 }
 
 test "the words are in order, with no repeats, and have three to eight plain letters" {
-  expect words.size > 40_000
-  for i, word in words {
+  expect built_in.words.size > 40_000
+  for i, word in built_in.words {
     expect shortest_word <= word.size <= longest_word
     expect word.bytes.all(letter => letter is 'a'..='z')
-    expect i == 0 or words[i - 1] < word
+    expect i == 0 or built_in.words[i - 1] < word
   }
 }
 
 test "every word is found, both whole and a letter at a time" {
-  for word in words { expect is_word(word) and stem_of(word)?.word() == word }
+  for word in built_in.words { expect is_word(word) and stem_of(word)?.word() == word }
 }
 
 test "other letters aren't a word" {
