@@ -2,7 +2,7 @@
 import ./board { Board, leads_to, passes_through }
 import ./dictionary { are_letters, is_word, longest_word, shortest_word }
 import ./pose { Pose }
-import ./search { Move, has_word_from, may_rest }
+import ./search { Move, has_word_from, is_playable, may_rest }
 
 pub type LetterRefusal = finished | too_long | out_of_reach
 pub type WordRefusal = too_short | unknown | dead_end
@@ -95,6 +95,10 @@ pub fn Climb.remove_letter(edit self) {
 
 // Why the draft can't be climbed, or none if it can.
 pub fn Climb.refusal(self) -> WordRefusal? {
+  claim (result is none) == is_playable(@board, @pose(), Move { word: @draft, pose: @ghost })
+  claim (result == :too_short) == (@draft.size < shortest_word)
+  claim if result is not none { (result == :dead_end) == is_word(@draft) }
+
   if @draft.size < shortest_word { return :too_short }
   if not is_word(@draft) { return :unknown }
   if may_rest(@board, @ghost) { none } else { :dead_end }

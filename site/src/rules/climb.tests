@@ -54,6 +54,18 @@ test "the climb is over when a word ends with a hand on the top row" {
   expect climb.add_letter('c') fails LetterRefusal.finished
 }
 
+test "a word that reaches the top is no dead end, even if no other could follow it" {
+  board = sketch("""
+    ......c.a....
+    ...q.....q...
+    ....t........
+    .............
+    ....q...q....
+    """)
+  expect Climb.replay(board, ["cat"]).is_finished()
+  expect Climb.replay(Board { ..board, top_row: 5 }, ["cat"]).moves.is_empty()
+}
+
 test "letters and words can be taken back, even when there are none" {
   var climb = Climb.replay(sample(), ["cat"])
   climb.respell("do")

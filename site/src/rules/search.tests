@@ -16,10 +16,11 @@ fn is_dead_end(board: Board, pose: Pose) -> Bool {
   not board.is_at_top(pose)
 }
 
-test "along a winding climb, the search finds just what trying every word finds" {
-  set_time_limit(2m)
-  var climb = Climb(nights[6].wall().board), dead_ends = 0
-  for turn in 1..=12 {
+// Takes a winding climb, and compares the two at each pose. Returns how many dead ends it saw.
+fn compare_along_climb(board: Board, turns: Int) -> Int {
+  var climb = Climb(board), dead_ends = 0
+  for turn in 1..=turns {
+    if climb.is_finished() { break }
     spellable = spellable_words(climb.board, climb.pose())
     expected = spellable.filter(move => not is_dead_end(climb.board, move.pose))
     expect playable_moves(climb.board, climb.pose()) == expected
@@ -33,5 +34,17 @@ test "along a winding climb, the search finds just what trying every word finds"
     climb.play()
   }
 
-  expect dead_ends > 0
+  dead_ends
+}
+
+test "along a winding climb, the search finds just what trying every word finds" {
+  set_time_limit(2m)
+  expect compare_along_climb(nights[6].wall().board, 12) > 0
+}
+
+test "the search finds the same on the other nights, and on a daily wall" {
+  set_time_limit(2m)
+  id = each("night-1", "night-2", "night-3", "night-4", "night-5", "night-6", "2027-01-08")
+  level = levels.find(id) else panic("there's no such level")
+  expect compare_along_climb(level.wall().board, 3) > 0
 }
