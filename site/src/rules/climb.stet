@@ -23,6 +23,8 @@ pub type Climb {
   claim every move in @moves {
     @board.is_at_top(move.pose) or has_word_from(@board, move.pose)
   }
+  // The climb ends with the first word that reaches the top.
+  claim every i in 0..@moves.size { not @board.is_at_top(pose_after(@moves[..i])) }
   // The ghost is where the draft leads.
   claim leads_to(@board, pose_after(@moves), @draft.bytes) == @ghost
   // The draft is no more than a word's worth of letters, and nothing is spelled from the top.
@@ -128,8 +130,18 @@ pub fn Climb.take_back(edit self) {
   @ghost = pose_after(@moves)
 }
 
+// Whether the rules allow this word next.
+pub spec fn Climb.can_play(self, word: Text) -> Bool {
+  pose = leads_to(@board, @pose(), word.bytes) else return false
+  not @is_finished() and is_playable(@board, @pose(), Move { word, pose })
+}
+
 // Plays these words in order, as far as the rules allow.
 pub fn Climb.replay(take board: Board, words: [Text]) -> Climb {
+  claim identical(result.board, board) and result.draft.is_empty()
+  claim result.words().is_prefix_of(words)
+  claim if words.get(result.moves.size) is some(refused) { not result.can_play(refused) }
+
   var climb = Climb(board)
   for word in words {
     climb.respell(word)
@@ -139,4 +151,22 @@ pub fn Climb.replay(take board: Board, words: [Text]) -> Climb {
 
   climb.respell("")
   climb
+}
+
+// Saving only the words loses nothing: on the same board, every move comes back.
+pub proof fn saved_climb_comes_back(climb: Climb) {
+  claim Climb.replay(climb.board, climb.words()).moves == climb.moves
+
+  replayed = Climb.replay(climb.board, climb.words())
+  count = replayed.moves.size
+  same_words_move_alike(climb, replayed, count)
+  if climb.moves.get(count) is some(next) { prove replayed.can_play(next.word) }
+}
+
+proof fn same_words_move_alike(one: Climb, other: Climb, count: Int) {
+  require identical(one.board, other.board) and other.words().is_prefix_of(one.words())
+  require 0 <= count <= other.moves.size
+  claim one.moves[..count] == other.moves[..count]
+
+  if count > 0 { same_words_move_alike(one, other, count - 1) }
 }

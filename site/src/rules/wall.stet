@@ -1,12 +1,35 @@
 // A board that comes with a way up.
-import ./board { Board }
+import ./board { Board, leads_to }
 import ./climb { Climb }
+import ./dictionary { is_word }
+import ./pose { Pose }
 import ./props { Prop }
+
+// Where some built-in words lead from the floor, a step for each letter. It makes no use of Climb.
+spec fn end_of(board: Board, words: [Text]) -> Pose? {
+  last = words.last() else return Pose.start()
+  if not is_word(last) { return none }
+  leads_to(board, try end_of(board, words[..words.size - 1]), last.bytes)
+}
+
+pub spec fn reaches_top(board: Board, words: [Text]) -> Bool {
+  end_of(board, words) is some(pose) and board.is_at_top(pose)
+}
 
 // Whether the rules accept all of these words in order, and the last one reaches the top.
 pub fn is_solution(board: Board, words: [Text]) -> Bool {
+  claim if result { reaches_top(board, words) }
+
   climb = Climb.replay(board, words)
+  proof moves_follow_words(climb, climb.moves.size)
   climb.words() == words and climb.is_finished()
+}
+
+proof fn moves_follow_words(climb: Climb, count: Int) {
+  require 0 <= count <= climb.moves.size
+  claim count == 0 or end_of(climb.board, climb.words()[..count]) == climb.moves[count - 1].pose
+
+  if count > 0 { moves_follow_words(climb, count - 1) }
 }
 
 pub type Wall {
@@ -15,7 +38,7 @@ pub type Wall {
   pub readonly props: List<Prop>,
 }
   // Every wall can be climbed, by spelling the verse that it was lettered around.
-  claim is_solution(@board, @verse)
+  claim is_solution(@board, @verse) and reaches_top(@board, @verse)
 
 // This is the only way to make a wall.
 pub fn Wall.checked(take board: Board, take verse: List<Text>, take props: List<Prop>) -> Wall? {
