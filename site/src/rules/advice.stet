@@ -1,13 +1,13 @@
 // Help for a player who's stuck.
-import ./board { Board }
 import ./climb { Climb }
 import ./dictionary { Letter, longest_word }
 import ./pose { Pose, Spot }
 import ./search { Move, spell_out }
 import ./wall { is_solution }
 
-// A search for a way up gives up after trying this many poses, so that the page stays responsive.
-const search_budget = 150
+// A search for a way up gives up after trying this many poses, so that the page can't hang. Most
+// need fewer than ten, and the hardest that's known needs about a thousand.
+const search_budget = 2000
 
 // Whether these letters are one of the moves, or can still become one.
 pub fn is_promising(moves: [Move], letters: Str) -> Bool {
@@ -57,10 +57,10 @@ fn is_higher(one: Trail, other: Trail) -> Bool {
 
 // Searches from the highest pose found so far. The next word has to begin with `opening`.
 // Dead ends aren't sifted out, which would take most of the time, since they lead nowhere anyway.
-fn find_way_up(climb: Climb, opening: Str) -> List<Text>? {
+fn find_way_up(climb: Climb, opening: Str, budget: Int = search_budget) -> List<Text>? {
   var trails = Heap<Trail>(), seen = Set<Pose>()
   trails.push(Trail { words: climb.words(), pose: climb.pose() }, is_higher)
-  for tried in 0..search_budget {
+  for tried in 0..budget {
     trail = try trails.pop(is_higher)
     for move in spell_out(climb.board, trail.pose) {
       if seen.has(move.pose) or (tried == 0 and not move.word.starts_with(opening)) { continue }

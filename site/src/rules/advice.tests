@@ -1,3 +1,4 @@
+import ./board { Board }
 import ./levels { nights }
 import ./search { playable_moves }
 
@@ -46,4 +47,45 @@ test "after a few aimless words, hints lead all the way to the top of every nigh
   }
 
   expect climb.moves.size <= 3 + 2 * wall.par()
+}
+
+fn climb_on(id: Str, words: Str) -> Climb {
+  level = levels.find(id) else panic("there's no such level")
+  climb = Climb.replay(level.wall().board, words.words().list().map(word => Text(word)))
+  expect climb.words().join(" ") == words
+  climb
+}
+
+// These came from searching from every pose that a word can end in.
+test "even from a night's hardest pose, the search is short" {
+  (id, words) = each(
+    ("night-1", "air pom sloe"),
+    ("night-2", "bait deb tee"),
+    ("night-3", "broke steely gets"),
+    ("night-4", "ditched dishrags"),
+    ("night-5", "arc combed nob"),
+    ("night-6", "crepe hob hall shy"),
+    ("night-7", "ear his ripe"),
+  )
+  expect find_way_up(climb_on(id, words), "", budget: 25) is not none
+}
+
+// On these days, most words lead up a blind alley, all of which the search tries before it turns
+// back.
+test "there's a hint on a wall whose only way up is narrow" {
+  set_time_limit(2m)
+  (id, words) = each(
+    ("2027-05-15", "eaten"),
+    ("2027-05-15", "aerate cuddly own"),
+    ("2033-09-23", "imago pastel"),
+    ("2035-05-16", "bled wanly tan get"),
+  )
+  expect plan_for(climb_on(id, words), []) is not none
+}
+
+test "there's no hint in a trap, where words can be spelled but none leads on" {
+  var climb = climb_on("2029-12-23", "cow")
+  expect plan_for(climb, []) is none
+  climb.take_back()
+  expect plan_for(climb, []) is not none
 }
