@@ -1,9 +1,9 @@
 // Help for a player who's stuck.
 import ./climb { Climb }
-import ./dictionary { Letter, longest_word }
+import ./dictionary { Letter, are_letters, longest_word }
 import ./pose { Pose, Spot }
 import ./search { Move, spell_out }
-import ./wall { is_solution }
+import ./wall { Wall, is_solution, reaches_top }
 
 // A search for a way up gives up after trying this many poses, so that the page can't hang. Most
 // need fewer than ten, and the hardest that's known needs about a thousand.
@@ -11,6 +11,8 @@ const search_budget = 2000
 
 // Whether these letters are one of the moves, or can still become one.
 pub fn is_promising(moves: [Move], letters: Str) -> Bool {
+  claim result == any move in moves { letters.bytes.is_prefix_of(move.word.bytes) }
+
   moves.any(move => move.word.starts_with(letters))
 }
 
@@ -22,6 +24,20 @@ pub fn choices_for(climb: Climb, moves: [Move]) -> List<Choice> {
     climb.board.choose(climb.ghost, choice.letter) == choice.spot
   }
 
+  // Every letter that could be typed is offered, and no other.
+  spec has_room = not climb.is_finished() and climb.draft.size < longest_word
+  claim every letter: Letter {
+    (any choice in result { choice.letter == letter })
+      == (has_room and climb.board.step(climb.ghost, letter) is not none)
+  }
+
+  // A peg is lit exactly when one of the moves goes on with its letter.
+  claim every choice in result {
+    choice.is_promising == any move in moves {
+      (climb.draft.bytes + [choice.letter]).is_prefix_of(move.word.bytes)
+    }
+  }
+
   if climb.is_finished() or climb.draft.size >= longest_word { return [] }
   climb.board.targets(climb.ghost).map((letter, spot) => {
     Choice { letter, spot, is_promising: is_promising(moves, "{climb.draft}{Char(letter)}") }
@@ -30,6 +46,12 @@ pub fn choices_for(climb: Climb, moves: [Move]) -> List<Choice> {
 
 // Whether a plan begins with the words that have been climbed, and goes on from there to the top.
 pub fn completes(plan: [Text], climb: Climb) -> Bool {
+  claim if result {
+    climb.words().is_prefix_of(plan) and plan.size > climb.moves.size
+  }
+
+  claim if result { reaches_top(climb.board, plan) }
+
   done = climb.moves.size
   plan.size > done and plan[..done] == climb.words() and is_solution(climb.board, plan)
 }
@@ -47,6 +69,13 @@ pub fn plan_for(climb: Climb, known: [Text]) -> List<Text>? {
   if climb.draft.is_empty() { return none }
   fresh = try find_way_up(climb, "")
   if completes(fresh, climb) { fresh } else { none }
+}
+
+// Undoing words always brings hints back, since there's a plan anywhere along the verse.
+pub proof fn hints_never_fail_on_the_verse(wall: Wall, climb: Climb) {
+  require identical(climb.board, wall.board)
+  require climb.words().is_prefix_of(wall.verse) and climb.moves.size < wall.verse.size
+  claim plan_for(climb, wall.verse) is not none
 }
 
 type Trail { words: List<Text>, pose: Pose }
@@ -76,6 +105,13 @@ fn find_way_up(climb: Climb, opening: Str, budget: Int = search_budget) -> List<
 
 // The draft after one hint: the part of it that agrees with the word, and one letter more.
 pub fn hinted_draft(draft: Str, word: Str) -> Text {
+  claim result.bytes.is_prefix_of(word.bytes)
+  claim if are_letters(word.bytes) {
+    every count in 0..word.size {
+      (result.size > count) == word.bytes[..count].is_prefix_of(draft.bytes)
+    }
+  }
+
   var agreed = 0
   while agreed < min(draft.size, word.size) and draft[agreed] == word[agreed] { agreed += 1 }
   word.first_bytes(agreed + 1)

@@ -27,6 +27,11 @@ pub fn Progress.record_finish(edit self, id: Str, finish: Best) {
     @bests.get(level) is some(kept) and kept.stars >= best.stars
   }
 
+  // No result is made up, and nothing else that's remembered is touched.
+  claim @bests.get(id) == finish or @bests.get(id) == (old @bests).get(id)
+  claim every other: Text { other == id or @bests.get(other) == (old @bests).get(other) }
+  claim identical(self, Progress { ..old self, bests: @bests })
+
   if @bests.get(id) is some(best) {
     if best.stars > finish.stars or (best.stars == finish.stars and best.words <= finish.words) {
       return
