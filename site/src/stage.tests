@@ -1,5 +1,8 @@
-import test_tabs { BrowserTab, css, wait }
+import test_tabs { BrowserTab, css, open_blank_tab, wait }
 import ./playing { climb, draft, open_game, remark, spell }
+import ./rules/levels
+import ./rules/pose { Limb, Pose, Spot }
+import ./rules/sketches
 
 with test_tabs
 
@@ -20,6 +23,10 @@ fn peg_at(tab: BrowserTab, column: Int, row: Int) -> (F64, F64) {
 
 fn peg_color(tab: BrowserTab, column: Int, row: Int) -> Text {
   (x, y) = peg_at(tab, column, row)
+  color_at(tab, x, y)
+}
+
+fn color_at(tab: BrowserTab, x: F64, y: F64) -> Text {
   color = tab.color_at(css("canvas"), x, y)
   "{color.r.hex(2)}{color.g.hex(2)}{color.b.hex(2)}"
 }
@@ -127,4 +134,139 @@ fn shows_bench(tab: BrowserTab) -> Bool {
   box = tab.bounding_box(css("canvas"))
   color = tab.color_at(css("canvas"), box.width / 2.0, 0.35 * box.height)
   (color.r, color.g, color.b) == (154, 104, 58)
+}
+
+table Device | width: Int | height: Int | pixel_ratio: F64 | units_shown: F64 {
+  desktop    | 1280       | 800         | 1.0              | 1000.0
+  phone      | 360        | 700         | 3.0              | 700.0
+}
+
+// A tall wall on some device. It works out where each peg should be, without the page's camera.
+type Visit { tab: BrowserTab, device: Device, top_row: Int, middle: F64 = 0.0 }
+
+fn Visit.new(device: Device, id: Str, top_row: Int) -> Visit {
+  tab = open_blank_tab()
+  if device == :phone { tab.add_touch_screen() }
+  tab.resize(device.width, device.height, pixel_ratio: device.pixel_ratio)
+  tab.set_frame_rate(4)
+  tab.visit("/")
+  tab.store(:local, "progress", "\{\"current\":\"{id}\"}")
+  tab.reload()
+  Visit { tab, device, top_row }
+}
+
+// The view should rest 70 above the chest, and go neither under the floor nor over the ceiling.
+fn Visit.look_at(edit self, pose: Pose) {
+  half = @device.units_shown / 2.0
+  @middle = F64(pose.holds.chest_y() + 70).clamp(half - 140.0, F64(@top_row * 84 + 430) - half)
+}
+
+// The pixel for a point that's measured from the bottom left peg.
+fn Visit.pixel(self, across: Int, up: Int) -> (F64, F64) {
+  box = @tab.bounding_box(css("canvas"))
+  scale = box.height / @device.units_shown
+  (box.width / 2.0 + F64(across - 288) * scale, box.height / 2.0 - (F64(up) - @middle) * scale)
+}
+
+fn Visit.color(self, across: Int, up: Int) -> Text {
+  (x, y) = @pixel(across, up)
+  color_at(@tab, x, y)
+}
+
+// The point is just above the peg's letter.
+fn Visit.peg_color(self, spot: Spot) -> Text { @color(spot.x(), spot.y() + 16) }
+
+fn Visit.shows(self, pose: Pose) {
+  expect Limb.all.map(limb => @peg_color(pose.holds.spot(limb)))
+    == [left_hand, right_hand, left_foot, right_foot]
+}
+
+// Presses a peg, and lets go some units further down.
+fn Visit.press(self, spot: Spot, pull: Int = 0) {
+  (from, to) = (@pixel(spot.x(), spot.y()), @pixel(spot.x(), spot.y() - pull))
+  if @device == :phone {
+    @tab.finger_down(css("canvas"), from.0, from.1)
+    if pull != 0 { @tab.finger_move(css("canvas"), to.0, to.1) }
+    @tab.finger_up()
+  } else {
+    @tab.point_at(css("canvas"), from.0, from.1)
+    @tab.pointer_down()
+    if pull != 0 { @tab.point_at(css("canvas"), to.0, to.1) }
+    @tab.pointer_up()
+  }
+}
+
+test "a tall wall is climbed by tapping lit pegs, and each limb is drawn on its own" {
+  set_time_limit(4m)
+  (device, id) = each((Device.desktop, "2027-01-08"), (Device.phone, "night-2"))
+  wall = (levels.find(id) else panic("there's no such level")).wall()
+  var visit = Visit(device, id, wall.board.top_row), pose = Pose.start()
+  visit.tab.set_reduced_motion(true)
+  for word in wall.verse {
+    wait(300ms)
+    visit.look_at(pose)
+    visit.shows(pose)
+    for letter in word.bytes {
+      limb = pose.next
+      pose = wall.board.step(pose, letter) else panic("the verse is out of reach")
+      peg = pose.holds.spot(limb)
+      expect visit.peg_color(peg) == lit
+      visit.press(peg)
+      wait(300ms)
+      visit.look_at(pose)
+      expect visit.peg_color(peg) == [left_hand, right_hand, left_foot, right_foot][Int(limb)]
+    }
+
+    expect draft(visit.tab) == word.upper_ascii()
+    if device == :phone { visit.tab.tap("Climb") } else { visit.tab.click("Climb") }
+  }
+
+  expect visit.tab.is_visible("Home in {wall.verse.size} words")
+}
+
+// Four words up the last night, the puppet holds the pegs in brackets. Its chest is at row 11.
+//
+//     . . . K . P . M . . . . .    row 15
+//     F . . . . . . . T . L . G
+//     . . . . . . .(H). E . U .
+//     . . . . . . . . H . R . I
+//     . . . P . L . P . . .(W).
+//     S . . . . . D .(I).(T). B    row 10
+fn partway_up(device: Device) -> Visit {
+  var visit = Visit(device, "night-7", 38)
+  climb(visit.tab, "she fell asleep with")
+  wait(8s)
+  visit.middle = 11.0 * 84.0 + 70.0
+  visit
+}
+
+test "the view glides after the puppet and then its ghost, whose own limbs are drawn" {
+  set_time_limit(2m)
+  var visit = partway_up(each(Device.desktop, Device.phone))
+  expect [(7, 13), (11, 11), (8, 10), (10, 10)].map(
+    at => visit.peg_color(sketches.at(u8(at.0), u8(at.1)))
+  ) == [left_hand, right_hand, left_foot, right_foot]
+  spell(visit.tab, "the")
+  wait(3s)
+  visit.middle = 13.0 * 84.0 + 70.0
+
+  // These are the ghost's right elbow and left knee.
+  expect visit.color(467, 1192) == right_hand and visit.color(297, 998) == left_foot
+  visit.tab.press("enter")
+  wait(3s)
+  expect visit.color(467, 1192) != right_hand and visit.color(297, 998) != left_foot
+}
+
+test "after a drag, a tap takes the peg that's now under it" {
+  set_time_limit(2m)
+  var visit = partway_up(each(Device.desktop, Device.phone))
+  peg = sketches.at(8, 14)
+  visit.press(peg, pull: 168)
+  wait(1s)
+  visit.middle += 168.0
+  expect draft(visit.tab) == "" and visit.peg_color(peg) == lit
+
+  // Before the drag, there was an H here.
+  visit.press(peg)
+  expect draft(visit.tab) == "T"
 }
