@@ -19,6 +19,9 @@ pub live wall = @level.wall()
 pub var climb = Climb.replay(@wall.board, @records.attempt(@level.id).words)
 var hints = @records.attempt(@level.id).hints
 
+// The wall that's drawn is the one that's being climbed.
+tested claim @climb.board == @wall.board
+
 // The climb that hints have been following.
 var plan = @wall.verse
 
@@ -109,8 +112,12 @@ pub fn clear_draft() {
 
 pub fn play() {
   if @climb.draft.is_empty() { return }
+  @climb.play() catch refusal {
+    refuse(remarks.on_refused_word(@climb, refusal))
+    return
+  }
+
   @reply = none
-  @climb.play() catch refusal { refuse(remarks.on_refused_word(@climb, refusal)) }
   save()
 }
 

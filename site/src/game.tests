@@ -1,3 +1,4 @@
+import json
 import test_tabs { BrowserTab, css, open_blank_tab }
 import time
 import ./playing { draft, open_game, score, spell }
@@ -135,4 +136,50 @@ test "today's wall is named for the date, and its verse climbs it" {
   choose_wall(tab, "{today}")
   playing.climb(tab, levels.daily(today).recipe.verse)
   expect tab.is_visible("Home in 6 words") and tab.count(css(".onward button")) == 1
+}
+
+// Opens the page as someone would who had saved these words.
+fn return_to(tab: BrowserTab, id: Str, words: [Text]) {
+  var progress = Progress { current: id }
+  progress.attempts[id] = Attempt { words }
+  tab.store(:local, "progress", json.encode(progress))
+  tab.reload()
+}
+
+// The test letters these walls in native code, as they're pinned, and the page in JavaScript.
+test "a saved climb over the spare pegs comes back whole, on every night and some days" {
+  set_time_limit(2m)
+  tab = open_game()
+  for id in nights.map(night => night.id) + ["2027-01-08", "2028-02-29", "9999-12-31"] {
+    var wandering = Climb((levels.find(id) else panic("there's no such level")).wall().board)
+    for turn in 1..=4 {
+      onward = playable_moves(wandering.board, wandering.pose())
+        .filter(move => not wandering.board.is_at_top(move.pose))
+      wandering.respell(onward[turn * 37 % onward.size].word)
+      wandering.play()
+    }
+
+    return_to(tab, id, wandering.words())
+    expect tab.texts(css(".climbed li")) == wandering.words()
+  }
+}
+
+test "in a trap, a hint costs nothing and says to undo, after which there is one" {
+  tab = open_game()
+  return_to(tab, "2029-12-23", ["cow"])
+  tab.click("Hint")
+  expect playing.remark(tab) == "The puppet can't see a way up from here. Undo a word."
+  expect playing.hints(tab) == "0" and draft(tab) == ""
+  tab.click("Undo word")
+  tab.click("Hint")
+  expect playing.hints(tab) == "1" and draft(tab).size == 1
+}
+
+test "a word that's refused in an old tab doesn't erase the climb that another has saved" {
+  set_time_limit(2m)
+  (forgotten, current) = (open_game(), open_game())
+  playing.climb(current, "wake little")
+  playing.climb(forgotten, "wak")
+  current.reload()
+  expect score(current) == "1 2 4"
 }
