@@ -160,6 +160,8 @@ pub proof fn saved_climb_comes_back(climb: Climb) {
   replayed = Climb.replay(climb.board, climb.words())
   count = replayed.moves.size
   same_words_move_alike(climb, replayed, count)
+
+  // The replay can't have stopped early, since the next word was once played from that very pose.
   if climb.moves.get(count) is some(next) { prove replayed.can_play(next.word) }
 }
 

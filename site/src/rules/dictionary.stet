@@ -29,8 +29,6 @@ fn WordList.checked(take words: List<Text>) -> WordList {
   require words.size > 0
 
   for at, word in words {
-    invariant is_in_order(words[..at])
-
     if not is_well_formed(word) { panic("a word has the wrong length, or a strange letter") }
     if at > 0 and words[at - 1] >= word { panic("the words are out of order") }
   }

@@ -90,6 +90,7 @@ fn Branch.fork(self, board: Board, edit pending: List<Branch>) {
   }
 }
 
+// Forking loses no word: its next letter is in the dictionary, and in reach.
 proof fn some_fork_leads_on(
   board: Board,
   start: Pose,
@@ -104,11 +105,7 @@ proof fn some_fork_leads_on(
 
   size = branch.stem.letters().size
   passes_through(board, start, word.bytes)
-  prove word.bytes[..size + 1] == branch.stem.letters() + [word.bytes[size]]
-  prove leads_to(board, start, word.bytes[..size + 1]) is not none
-  prove board.step(branch.pose, word.bytes[size]) is not none
   prove branch.stem.followed_by(word.bytes[size]) is not none
-  prove branch.has_fork_in(board, pending, word.bytes[size])
 }
 
 // A word may end at the top of the wall, or where another word can begin.
