@@ -46,10 +46,8 @@ pub fn choices_for(climb: Climb, moves: [Move]) -> List<Choice> {
 
 // Whether a plan begins with the words that have been climbed, and goes on from there to the top.
 pub fn completes(plan: [Text], climb: Climb) -> Bool {
-  claim if result {
-    climb.words().is_prefix_of(plan) and plan.size > climb.moves.size
-  }
-
+  spec goes_on = climb.words().is_prefix_of(plan) and plan.size > climb.moves.size
+  claim result == (goes_on and is_solution(climb.board, plan))
   claim if result { reaches_top(climb.board, plan) }
 
   done = climb.moves.size

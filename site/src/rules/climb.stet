@@ -42,7 +42,13 @@ pub fn Climb.pose(self) -> Pose { pose_after(@moves) }
 
 pub fn Climb.has_begun(self) -> Bool { not (@moves.is_empty() and @draft.is_empty()) }
 
-pub fn Climb.is_finished(self) -> Bool { @board.is_at_top(@pose()) }
+pub fn Climb.is_finished(self) -> Bool {
+  // Either hand will do, but it has to be the puppet's own, at the end of a word.
+  spec holds = (@moves.last()?.pose else Pose.start()).holds
+  claim result == (holds.left_hand.row >= @board.top_row or holds.right_hand.row >= @board.top_row)
+
+  @board.is_at_top(@pose())
+}
 
 pub fn Climb.words(self) -> List<Text> { @moves.map(move => move.word) }
 

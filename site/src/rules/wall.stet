@@ -1,6 +1,6 @@
 // A board that comes with a way up.
 import ./board { Board, leads_to }
-import ./climb { Climb }
+import ./climb { Climb, saved_climb_comes_back }
 import ./dictionary { is_word }
 import ./pose { Pose }
 import ./props { Prop }
@@ -30,6 +30,12 @@ proof fn moves_follow_words(climb: Climb, count: Int) {
   claim count == 0 or end_of(climb.board, climb.words()[..count]) == climb.moves[count - 1].pose
 
   if count > 0 { moves_follow_words(climb, count - 1) }
+}
+
+pub proof fn finished_climb_is_solution(climb: Climb) {
+  claim is_solution(climb.board, climb.words()) == climb.is_finished()
+
+  saved_climb_comes_back(climb)
 }
 
 pub type Wall {
