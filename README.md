@@ -9,6 +9,7 @@ It's written in Stet, whose pages are experimental. It has been tried only in Ch
     stet prove --thorough
     stet test --thorough --scripts      # needs Chromium
     stet release                        # writes the site to site/dist
+    stet build slow/hint_survey.stet && tmp/hint_survey     # tries hints on ten years of walls
 
 ## How to play
 
@@ -20,7 +21,8 @@ letter, and **Esc** clears them all. Drag or scroll a tall wall to look ahead.
 End a word with a hand on the top row to win a star, and to learn the verse that the wall was
 lettered around. There's another star for making par, and one for using no hints. A hint spells one
 more letter of a way to the top. Undoing a word is free, but only starting over clears the hints.
-The browser remembers your place and your best result on each wall.
+The browser remembers your place and your best result on each wall. If two tabs are on the same
+wall, it keeps the place of the one that last opened it, climbed, undid or took a hint.
 
 ## The rules that it keeps
 
@@ -29,18 +31,39 @@ there would leave all four limbs within their lengths. So a limb can't stay wher
 
 | Proved | Only tested |
 |-|-|
-| No two limbs share a peg, in any pose of the puppet or its ghost. | That the picture puts them on those pegs. |
+| No two limbs share a peg, in any pose of the puppet or its ghost. | That the picture puts them on those pegs, and that a tap takes the peg under it. The figures are checked on every night, and pixels and taps on four walls, scrolled, dragged and on a simulated phone. |
 | In no pose is a limb's measured stretch more than its length. | The measuring, and that a drawn limb keeps its length between poses. |
 | A letter moves just one limb, and passes the turn on. | The order of the cycle. |
 | The limb takes a peg in reach that bears the letter, and no such peg is higher. If there's such a peg, it finds one. | That among level pegs, it takes the one furthest to its own side. |
-| The puppet climbs only by letters that the dictionary accepts, and ends exactly where its ghost was. A refused word or letter leaves the climb as it was. | Looking a word up. |
-| Every word ends at the top, or in a pose from which another can be spelled. A word that wouldn't is refused. | That no good word is refused, and that the right pegs are lit. The search is compared with trying every word. |
-| Every wall is climbed by its verse, within par. That holds because the verse is replayed and checked each time a wall is made. | That making a wall succeeds: for the seven nights, and each day from 2027 to 2036. |
-| The plan that hints follow goes on from your words to the top. That too is checked on every call. | That a plan is found, and that the hint spells it. The search is limited, and says so if it gives up. |
-| Recording a finish never lowers the stars of any wall. | Counting the stars, and saving them. |
+| A letter in reach is added to the draft, up to eight. Deleting takes off just the last, and the ghost is always where the draft leads. | That the keys and buttons do those things. |
+| A word is accepted exactly when it's in the list, and ends at the top or where another can be spelled. Otherwise the right reason is given, and the climb stays as it was. | Reading the list from its file, and the wording of a refusal. The list's order is checked as the page is built. |
+| Climbing records the draft, empties it, and puts the puppet where its ghost was. Undo drops the last word and the draft. Neither changes the board or an earlier word. | That the board being climbed is the one that's drawn. |
+| The climb is over at the first word that ends with either hand on the top row. | The ending. |
+| The search finds just the words that can be played. Every letter in reach is offered, and is lit exactly when one of the given words goes on with it. | That the page gives the search's words to the lighting, and draws the result. |
+| A replay stays on its board, and takes the words in order until the rules refuse one. On the same board, a climb's words bring back all of its moves. | Saving the words, and that the board is the same. Every peg is pinned, for the seven nights and each day from 2027 to 2036. |
+| Every wall's verse is made of built-in words that lead from the floor to the top, within par. That holds because the verse is replayed and checked each time a wall is made. | That making a wall succeeds, for those nights and days, and that there are pegs under the first pose. |
+| The plan that hints follow goes on from your words to the top. That too is checked on every call. Given the verse, there's a plan anywhere along it, including the floor. | That the page gives it the verse, and that a plan is found elsewhere. The search is limited, and says so if it gives up. |
+| A hint keeps the letters that agree with its word, and adds the next. | That its word is the plan's next, and counting the hints. |
+| Recording a finish never lowers the stars of any wall. It keeps the old result or the new, and changes nothing else. | Counting the stars, breaking a tie, and saving them. |
 
 A pose from which another word can begin isn't always one from which the top can be reached. That's
 what Undo is for. Nothing about the views or the painting is proved, and no test listens to the sound.
+The proofs are about calls that return, so they don't rule out a panic.
+
+## How far a hint searches
+
+The search tries the highest poses first, and gives up after 2,000. These figures are for an empty
+draft. With a draft that leads nowhere, a hint searches twice. Times are from Chromium on a desktop.
+
+| From | Poses tried | Slowest timed | Gave up with a way to go |
+|-|-|-|-|
+| All 749,000 poses that a word can end in, on the seven nights | about 20 at most | 55 ms | never |
+| All 91,000 on 2027-05-15, the hardest daily wall found | about 1,000 at most | 520 ms | never |
+| 85,000 random poses, over every day from 2027 to 2036 | | | never |
+
+The first two rows were counted once, by a copy of the search, and rules/advice.tests keeps their
+hardest poses. slow/hint_survey.stet repeats the third, so run it after changing the search. About
+one pose in 7,000 on the nights is a trap, with words to spell and no way up.
 
 ## The code
 
@@ -57,4 +80,5 @@ extra/undo keeps copies of a value, but a climb is already the list of its own m
 
 rules/words.txt has about 40,000 words of three to eight letters. They're the lowercase American
 words of Vim's English spelling list, with a few common spellings added. Abbreviations, slurs and
-obscenities were weeded out by hand, so some may remain.
+obscenities were weeded out by hand, so some may remain. Removing a word cuts short any saved climb
+that used it, or that needed it to go on.
