@@ -53,7 +53,8 @@ The proofs are about calls that return, so they don't rule out a panic.
 ## How far a hint searches
 
 The search tries the highest poses first, and gives up after 2,000. These figures are for an empty
-draft. With a draft that leads nowhere, a hint searches twice. Times are from Chromium on a desktop.
+draft. With a draft that leads nowhere, a hint searches twice. Times are from headless Chromium,
+and a phone will be slower.
 
 | From | Poses tried | Slowest timed | Gave up with a way to go |
 |-|-|-|-|
