@@ -183,3 +183,32 @@ test "a word that's refused in an old tab doesn't erase the climb that another h
   current.reload()
   expect score(current) == "1 2 4"
 }
+
+test "a hint in an old tab doesn't erase the climb that another has saved" {
+  set_time_limit(2m)
+  (forgotten, current) = (open_game(), open_game())
+  playing.climb(current, "wake little")
+  spell(current, "pu")
+  forgotten.click("Hint")
+  expect score(forgotten) == "1 2 4" and draft(forgotten) == "P"
+  expect draft(current) == "PU" and playing.hints(current) == "1"
+  current.reload()
+  expect score(current) == "1 2 4" and playing.hints(current) == "1"
+}
+
+test "a tab that slept through another's save can't erase it, whatever is done there" {
+  set_time_limit(2m)
+  tab = open_game()
+  playing.climb(tab, "ace")
+  newer = `{"attempts":{"night-1":{"words":["wake","little"],"hints":2}}}`
+  tab.store(:local, "progress", newer, is_heard: false)
+  match each("Hint", "Undo word", "Start over", "a word", "the same wall") {
+    "a word" => playing.climb(tab, "hid")
+    "the same wall" => choose_wall(tab, "The Floor")
+    button => tab.click(button)
+  }
+
+  expect score(tab) == "1 2 4" and playing.hints(tab) == "2"
+  tab.reload()
+  expect score(tab) == "1 2 4" and playing.hints(tab) == "2"
+}
