@@ -11,13 +11,16 @@ import ./rules/search { playable_moves }
 import ./rules/stars { Result }
 import ./sound
 
-live saved = storage.slot("progress", Progress {})
+live saved = storage.slot("progress", Progress())
 pub live records = @saved.value
 
 pub var level = levels.find(@records.current) else nights[0]
 pub live wall = @level.wall()
 pub var climb = Climb.replay(@wall.board, @records.attempt(@level.id).words)
 var hints = @records.attempt(@level.id).hints
+
+// What was saved for this wall when this tab last read or wrote it.
+var seen = @records.attempt(@level.id)
 
 // The wall that's drawn is the one that's being climbed.
 tested claim @climb.board == @wall.board
@@ -50,6 +53,7 @@ pub live result = Result { words: @climb.moves.size, par: @wall.par(), hints: @h
 pub fn open(chosen: Level) {
   attempt = @records.attempt(chosen.id)
   @level = chosen
+  @seen = attempt
   resume(attempt)
 }
 
@@ -62,15 +66,16 @@ fn resume(attempt: Attempt) {
 }
 
 fn save() {
-  id = @level.id
+  (id, expected) = (@level.id, @seen)
   attempt = Attempt { words: @climb.words(), hints: @hints }
   best = Best { stars: @result.stars(), words: @result.words }
   is_finished = @climb.is_finished()
   @saved.change(it => {
     it.current = id
-    it.attempts[id] = attempt
-    if is_finished { it.record_finish(id, best) }
+    if it.record_attempt(id, attempt, seen: expected) and is_finished { it.record_finish(id, best) }
   })
+
+  @seen = attempt
 }
 
 fn refuse(take reason: Remark) {

@@ -140,8 +140,9 @@ test "today's wall is named for the date, and its verse climbs it" {
 
 // Opens the page as someone would who had saved these words.
 fn return_to(tab: BrowserTab, id: Str, words: [Text]) {
-  var progress = Progress { current: id }
-  progress.attempts[id] = Attempt { words }
+  var progress = Progress()
+  progress.current = id
+  expect progress.record_attempt(id, Attempt { words }, seen: Attempt {})
   tab.store(:local, "progress", json.encode(progress))
   tab.reload()
 }

@@ -5,18 +5,40 @@ import json { Json }
 pub data Attempt { words: List<Text> = [], hints: u32 = 0 }
 pub data Best { stars: Int, words: Int }
 
-// The maps' keys and `current` are the ids of levels.
-pub data Progress {
-  current: Text = "",
-  attempts: Map<Text, Attempt> = Map(),
-  bests: Map<Text, Best> = Map(),
+// The maps' keys and `current` are the ids of levels. Only the methods here can change the maps.
+pub type Progress {
+  pub current: Text = "",
+  pub readonly attempts: Map<Text, Attempt> = Map(),
+  pub readonly bests: Map<Text, Best> = Map(),
 }
 
 pub Attempt is Json
 pub Best is Json
 pub Progress is Json
 
+pub fn Progress.new() -> Progress { Progress {} }
+
 pub fn Progress.attempt(self, id: Str) -> Attempt { @attempts.get(id) else Attempt {} }
+
+// `seen` is what the caller believes is saved for that wall. Returns whether the attempt was kept.
+pub fn Progress.record_attempt(edit self, id: Str, attempt: Attempt, seen: Attempt) -> Bool {
+  // No climb is ever lost to a tab that hasn't seen it.
+  claim every level, saved in old @attempts {
+    @attempts.get(level) == saved or (level == id and saved == seen)
+  }
+
+  // Any other attempt is kept, and nothing else that's remembered is touched.
+  claim result == (not (old @attempts).has(id) or (old @attempts).get(id) == seen)
+  claim if result { @attempts.get(id) == attempt } else { identical(self, old self) }
+  claim every other: Text {
+    other == id or @attempts.get(other) == (old @attempts).get(other)
+  }
+
+  claim identical(self, Progress { ..old self, attempts: @attempts })
+
+  @attempts[id] = attempt
+  true
+}
 
 // Keeps the finish with the most stars, and among those, the one with the fewest words.
 pub fn Progress.record_finish(edit self, id: Str, finish: Best) {
