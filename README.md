@@ -21,8 +21,8 @@ letter, and **Esc** clears them all. Drag or scroll a tall wall to look ahead.
 End a word with a hand on the top row to win a star, and to learn the verse that the wall was
 lettered around. There's another star for making par, and one for using no hints. A hint spells one
 more letter of a way to the top. Undoing a word is free, but only starting over clears the hints.
-The browser remembers your place and your best result on each wall. If two tabs are on the same
-wall, it keeps the place of the one that last opened it, climbed, undid or took a hint.
+The browser remembers your place and your best result on each wall. Tabs that are on the same wall
+share one climb.
 
 ## The rules that it keeps
 

@@ -11,7 +11,7 @@ import ./rules/search { playable_moves }
 import ./rules/stars { Result }
 import ./sound
 
-live saved = storage.slot("progress", Progress())
+live saved = storage.slot("progress", Progress(), on.outside_change: catch_up())
 pub live records = @saved.value
 
 pub var level = levels.find(@records.current) else nights[0]
@@ -51,10 +51,9 @@ pub live result = Result { words: @climb.moves.size, par: @wall.par(), hints: @h
 
 // Goes to a wall, at the place where the puppet was left on it.
 pub fn open(chosen: Level) {
-  attempt = @records.attempt(chosen.id)
+  @saved.change(it => it.current = chosen.id)
   @level = chosen
-  @seen = attempt
-  resume(attempt)
+  resume_saved()
 }
 
 fn resume(attempt: Attempt) {
@@ -62,7 +61,22 @@ fn resume(attempt: Attempt) {
   @hints = attempt.hints
   @plan = @wall.verse
   @reply = none
-  save()
+}
+
+fn resume_saved() {
+  @seen = @records.attempt(@level.id)
+  resume(@seen)
+}
+
+// Follows what another tab has done on this wall. The draft is kept unless the puppet has moved.
+fn catch_up() {
+  newest = @records.attempts.get(@level.id) else return
+  if newest.words == @seen.words {
+    @seen = newest
+    @hints = newest.hints
+  } else {
+    resume_saved()
+  }
 }
 
 fn save() {
@@ -70,12 +84,20 @@ fn save() {
   attempt = Attempt { words: @climb.words(), hints: @hints }
   best = Best { stars: @result.stars(), words: @result.words }
   is_finished = @climb.is_finished()
-  @saved.change(it => {
+  is_saved = @saved.change(it => {
     it.current = id
-    if it.record_attempt(id, attempt, seen: expected) and is_finished { it.record_finish(id, best) }
+    if not it.record_attempt(id, attempt, seen: expected) { return false }
+    if is_finished { it.record_finish(id, best) }
+    true
   })
 
-  @seen = attempt
+  if is_saved {
+    @seen = attempt
+  } else {
+    // A tab that the browser has frozen doesn't hear of other tabs' saves.
+    resume_saved()
+    refuse(remarks.complaint("This climb has changed in another tab. Carry on from here."))
+  }
 }
 
 fn refuse(take reason: Remark) {
@@ -132,7 +154,10 @@ pub fn take_back() {
   save()
 }
 
-pub fn start_over() { resume(Attempt {}) }
+pub fn start_over() {
+  resume(Attempt {})
+  save()
+}
 
 // Spells one more letter of a word that leads to the top. It's free if it changes nothing.
 pub fn give_hint() {

@@ -213,3 +213,21 @@ test "a tab that slept through another's save can't erase it, whatever is done t
   tab.reload()
   expect score(tab) == "1 2 4" and playing.hints(tab) == "2"
 }
+
+test "a climb goes on while storage is full, cleared or unreadable, and is saved once it can be" {
+  set_time_limit(2m)
+  tab = open_game()
+  playing.climb(tab, "ace")
+  match each("full", "cleared", "unreadable") {
+    "full" => tab.set_storage_full(true)
+    "cleared" => tab.store(:local, "progress", none)
+    else => tab.store(:local, "progress", "[")
+  }
+
+  playing.climb(tab, "hid")
+  tab.click("Undo word")
+  tab.set_storage_full(false)
+  playing.climb(tab, "mine")
+  tab.reload()
+  expect tab.texts(css(".climbed li")) == ["ace", "mine"]
+}

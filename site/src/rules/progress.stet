@@ -36,6 +36,7 @@ pub fn Progress.record_attempt(edit self, id: Str, attempt: Attempt, seen: Attem
 
   claim identical(self, Progress { ..old self, attempts: @attempts })
 
+  if @attempts.get(id) is some(saved) and saved != seen { return false }
   @attempts[id] = attempt
   true
 }
