@@ -231,3 +231,10 @@ test "a climb goes on while storage is full, cleared or unreadable, and is saved
   tab.reload()
   expect tab.texts(css(".climbed li")) == ["ace", "mine"]
 }
+
+test "choosing the wall that's already open keeps the letters that hints have spelled" {
+  tab = open_game()
+  for _ in 0..2 { tab.click("Hint") }
+  choose_wall(tab, "The Floor")
+  expect draft(tab) == "WA" and playing.hints(tab) == "2"
+}
