@@ -238,3 +238,23 @@ test "choosing the wall that's already open keeps the letters that hints have sp
   choose_wall(tab, "The Floor")
   expect draft(tab) == "WA" and playing.hints(tab) == "2"
 }
+
+test "looking away from a climb and coming back changes nothing in it" {
+  set_time_limit(2m)
+  tab = open_game()
+  return_to(tab, "night-1", ["wake", "little"])
+  tab.click("Hint")
+  spell(tab, "u")
+  detours: List<(Text, Text)> = [
+    ("Mute", "Mute"),
+    ("Help", "Got it"),
+    ("Start over", "Keep climbing"),
+    (css(".wall-name"), "Close"),
+    (css(".wall-name"), css(".walls [aria-current=true]")),
+  ]
+  for (away, back) in detours {
+    tab.click(away)
+    tab.click(back)
+    expect draft(tab) == "PU" and score(tab) == "1 2 4" and playing.hints(tab) == "1"
+  }
+}
