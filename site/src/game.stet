@@ -52,8 +52,12 @@ pub live result = Result { words: @climb.moves.size, par: @wall.par(), hints: @h
 // Goes to a wall, at the place where the puppet was left on it.
 pub fn open(chosen: Level) {
   @saved.change(it => it.current = chosen.id)
-  @level = chosen
-  resume_saved()
+  if chosen == @level {
+    catch_up()
+  } else {
+    @level = chosen
+    resume_saved()
+  }
 }
 
 fn resume(attempt: Attempt) {

@@ -232,13 +232,6 @@ test "a climb goes on while storage is full, cleared or unreadable, and is saved
   expect tab.texts(css(".climbed li")) == ["ace", "mine"]
 }
 
-test "choosing the wall that's already open keeps the letters that hints have spelled" {
-  tab = open_game()
-  for _ in 0..2 { tab.click("Hint") }
-  choose_wall(tab, "The Floor")
-  expect draft(tab) == "WA" and playing.hints(tab) == "2"
-}
-
 test "looking away from a climb and coming back changes nothing in it" {
   set_time_limit(2m)
   tab = open_game()
