@@ -1,5 +1,5 @@
 import json
-import test_tabs { BrowserTab, css, open_blank_tab }
+import test_tabs { BrowserTab, css, open_blank_tab, wait }
 import time
 import ./playing { draft, open_game, score, spell }
 
@@ -250,4 +250,33 @@ test "looking away from a climb and coming back changes nothing in it" {
     tab.click(back)
     expect draft(tab) == "PU" and score(tab) == "1 2 4" and playing.hints(tab) == "1"
   }
+}
+
+// It's half past eleven at night there, on 2027-02-28.
+fn open_before_midnight() -> BrowserTab {
+  tab = open_blank_tab()
+  tab.set_time_zone("Pacific/Marquesas")
+  tab.set_frame_rate(4)
+  tab.visit("/")
+  tab
+}
+
+fn pass_midnight(tab: BrowserTab) {
+  tab.hide()
+  wait(31m)
+  tab.show()
+}
+
+test "a daily wall that was left partway up can still be finished the next day" {
+  set_time_limit(2m)
+  tab = open_before_midnight()
+  verse = levels.daily(time.Date { year: 2027, month: 2, day: 28 }).wall().verse
+  choose_wall(tab, "2027-02-28")
+  playing.climb(tab, verse[0])
+  pass_midnight(tab)
+  choose_wall(tab, "2027-03-01")
+  expect wall_records(tab)[7..] == ["Not climbed", "Partway up"]
+  choose_wall(tab, "2027-02-28")
+  playing.climb(tab, verse[1..].join(" "))
+  expect wall_records(tab)[7..] == ["Not climbed", "★★★ 6 words"]
 }
