@@ -2,7 +2,7 @@
 import locale
 import widgets/dialog
 import ../game
-import ../rules/levels { Level, daily, nights }
+import ../rules/levels { Level, daily, find, nights }
 import ../rules/stars { star_row }
 
 pub fn todays_level() -> Level {
@@ -11,12 +11,13 @@ pub fn todays_level() -> Level {
 
 pub view WallChooser(on.close) {
   var today = todays_level()
+  live ids = game.records.ids_on_offer((nights + [@today]).map(level => level.id))
 
   <dialog.Dialog aria-label="Choose a wall" on.close={on.close()}>
     <h2>"Choose a wall"</h2>
     <p class="muted">"Every evening, the cat knocks the puppet off the bench again."</p>
     <ul class="walls">
-      for level in nights + [@today] {
+      for level in @ids.filter_map(id => find(id)) {
         <li>
           <WallButton
             level={level}

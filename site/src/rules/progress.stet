@@ -20,6 +20,18 @@ pub fn Progress.new() -> Progress { Progress {} }
 
 pub fn Progress.attempt(self, id: Str) -> Attempt { @attempts.get(id) else Attempt {} }
 
+// The ids of the walls to choose from: the usual ones, and then any other days, newest first.
+pub fn Progress.ids_on_offer(self, usual: [Text]) -> List<Text> {
+  claim usual.is_prefix_of(result)
+
+  // There's always a way back to a wall that has a word or a star saved.
+  claim every id: Text {
+    result.has(id) == (usual.has(id) or @bests.has(id) or not @attempt(id).words.is_empty())
+  }
+
+  usual
+}
+
 // `seen` is what the caller believes is saved for that wall. Returns whether the attempt was kept.
 pub fn Progress.record_attempt(edit self, id: Str, attempt: Attempt, seen: Attempt) -> Bool {
   // No climb is ever lost to a tab that hasn't seen it.
