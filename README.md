@@ -22,7 +22,7 @@ End a word with a hand on the top row to win a star, and to learn the verse that
 lettered around. There's another star for making par, and one for using no hints. A hint spells one
 more letter of a way to the top. Undoing a word is free, but only starting over clears the hints.
 The browser remembers your place and your best result on each wall. Tabs that are on the same wall
-share one climb.
+share one climb. A daily wall stays in the list while it has a word or a star saved.
 
 ## The rules that it keeps
 

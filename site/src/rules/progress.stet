@@ -29,7 +29,20 @@ pub fn Progress.ids_on_offer(self, usual: [Text]) -> List<Text> {
     result.has(id) == (usual.has(id) or @bests.has(id) or not @attempt(id).words.is_empty())
   }
 
-  usual
+  begun = @attempts.keys().filter(id => not (@bests.has(id) or @attempt(id).words.is_empty()))
+  prove every id: Text {
+    begun.has(id) == not (@bests.has(id) or @attempt(id).words.is_empty())
+  }
+
+  climbed = @bests.keys() + begun
+  prove every id: Text {
+    climbed.has(id) == (@bests.has(id) or not @attempt(id).words.is_empty())
+  }
+
+  others = climbed.filter(id => not usual.has(id))
+  prove every id: Text { others.has(id) == (climbed.has(id) and not usual.has(id)) }
+  prove every id: Text { others.sorted().reversed().has(id) == others.has(id) }
+  usual + others.sorted().reversed()
 }
 
 // `seen` is what the caller believes is saved for that wall. Returns whether the attempt was kept.
@@ -83,4 +96,14 @@ test "stars count first, and then words" {
   }
 
   expect progress.bests.get("night-1") == Best { stars: 3, words: 4 }
+}
+
+test "other days are offered once each, newest first" {
+  var progress = Progress {}
+  for id in ["2027-01-02", "night-1", "2027-01-10", "2026-12-31"] {
+    expect progress.record_attempt(id, Attempt { words: ["cat"] }, seen: Attempt {})
+  }
+
+  progress.record_finish("2027-01-02", Best { stars: 1, words: 9 })
+  expect progress.ids_on_offer(["night-1"]) == ["night-1", "2027-01-10", "2027-01-02", "2026-12-31"]
 }
