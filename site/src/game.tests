@@ -280,3 +280,12 @@ test "a daily wall that was left partway up can still be finished the next day" 
   playing.climb(tab, verse[1..].join(" "))
   expect wall_records(tab)[7..] == ["Not climbed", "★★★ 6 words"]
 }
+
+test "an ending that's left open overnight leads to the new day's wall" {
+  set_time_limit(2m)
+  tab = open_before_midnight()
+  return_to(tab, "night-7", nights[6].wall().verse)
+  pass_midnight(tab)
+  tab.click("Today's wall")
+  expect tab.texts(css(".wall-name")) == ["Daily wall · 2027-03-01"]
+}
