@@ -281,11 +281,13 @@ test "a daily wall that was left partway up can still be finished the next day" 
   expect wall_records(tab)[7..] == ["Not climbed", "★★★ 6 words"]
 }
 
-test "an ending that's left open overnight leads to the new day's wall" {
+test "every screen that's left open overnight leads to the new day's wall" {
   set_time_limit(2m)
+  (id, is_choosing) = each(("night-7", false), ("2027-02-28", false), ("night-1", true))
   tab = open_before_midnight()
-  return_to(tab, "night-7", nights[6].wall().verse)
+  return_to(tab, id, (levels.find(id) else panic("there's no such level")).wall().verse)
+  if is_choosing { tab.click(css(".wall-name")) }
   pass_midnight(tab)
-  tab.click("Today's wall")
+  tab.click(if is_choosing { css(".walls small", text: "Daily wall") } else { "Today's wall" })
   expect tab.texts(css(".wall-name")) == ["Daily wall · 2027-03-01"]
 }
