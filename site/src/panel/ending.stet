@@ -3,11 +3,9 @@ import icons { Icon }
 import widgets/toasts
 import ../game
 import ../rules/stars { Star, star_row }
-import ./walls { todays_level }
+import ../today
 
 pub view Ending() {
-  var today = todays_level()
-
   <section class="ending">
     <h2 role="alert">"Home in {game.result.words.with_noun("word", "words")}"</h2>
     <ul class="stars">
@@ -26,8 +24,8 @@ pub view Ending() {
       <button on.click={await copy_result()}><Icon name={icons.share_2}/>"Copy result"</button>
       if game.level.next() is some(next) {
         <button class="primary" on.click={game.open(next)}>"Next night"</button>
-      } else if game.level != @today {
-        <button class="primary" on.click={game.open(@today)}>"Today's wall"</button>
+      } else if game.level != today.level {
+        <button class="primary" on.click={game.open(today.level)}>"Today's wall"</button>
       }
     </div>
   </section>

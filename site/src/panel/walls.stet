@@ -1,17 +1,12 @@
 // The dialog for choosing a wall.
-import locale
 import widgets/dialog
 import ../game
-import ../rules/levels { Level, daily, find, nights }
+import ../rules/levels { Level, find, nights }
 import ../rules/stars { star_row }
-
-pub fn todays_level() -> Level {
-  daily(locale.local_date(Clock.now()) else panic("the clock gives no date"))
-}
+import ../today
 
 pub view WallChooser(on.close) {
-  var today = todays_level()
-  live ids = game.records.ids_on_offer((nights + [@today]).map(level => level.id))
+  live ids = game.records.ids_on_offer((nights + [today.level]).map(level => level.id))
 
   <dialog.Dialog aria-label="Choose a wall" on.close={on.close()}>
     <h2>"Choose a wall"</h2>
