@@ -128,6 +128,15 @@ test "a tall wall can be dragged to see the bench, and typing returns to the pup
   expect not shows_bench(tab)
 }
 
+test "the up arrow looks up a tall wall" {
+  set_time_limit(2m)
+  tab = Visit(:desktop, "night-2", 19).tab
+  tab.set_reduced_motion(true)
+  expect not shows_bench(tab)
+  for _ in 0..10 { tab.press("up") }
+  expect shows_bench(tab)
+}
+
 // A tall wall is shown 1,000 units at a time, and the bench's front is 350 below the ceiling.
 fn shows_bench(tab: BrowserTab) -> Bool {
   wait(500ms)
