@@ -128,15 +128,6 @@ test "a tall wall can be dragged to see the bench, and typing returns to the pup
   expect not shows_bench(tab)
 }
 
-test "the up arrow looks up a tall wall" {
-  set_time_limit(2m)
-  tab = Visit(:desktop, "night-2", 19).tab
-  tab.set_reduced_motion(true)
-  expect not shows_bench(tab)
-  for _ in 0..10 { tab.press("up") }
-  expect shows_bench(tab)
-}
-
 // A tall wall is shown 1,000 units at a time, and the bench's front is 350 below the ceiling.
 fn shows_bench(tab: BrowserTab) -> Bool {
   wait(500ms)
@@ -278,4 +269,40 @@ test "after a drag, a tap takes the peg that's now under it" {
   // Before the drag, there was an H here.
   visit.press(peg)
   expect draft(visit.tab) == "T"
+}
+
+type Means = drag | wheel | arrows | arrows_on_a_button
+
+// Moves the view by two rows.
+fn Visit.scout(self, means: Means, is_upward: Bool) {
+  height = @tab.bounding_box(css("canvas")).height
+  pixels = (if is_upward { 168.0 } else { -168.0 }) * height / @device.units_shown
+  arrow = if is_upward { "up" } else { "down" }
+  match means {
+    :drag => {
+      @tab.point_at(css("canvas"), 50.0, height / 2.0)
+      @tab.pointer_down()
+      @tab.point_at(css("canvas"), 50.0, height / 2.0 + pixels)
+      @tab.pointer_up()
+    }
+    :wheel => @tab.scroll_by(css("canvas"), 0.0, -pixels)
+    :arrows => @tab.press(arrow)
+    :arrows_on_a_button => @tab.press_in("Hint", arrow)
+  }
+}
+
+test "a drag, the wheel and the arrows all look as far as the bench, and straight back down" {
+  set_time_limit(3m)
+  means = each(Means.all)
+  var visit = Visit(:desktop, "night-2", 19)
+  visit.tab.set_reduced_motion(true)
+  expect not shows_bench(visit.tab)
+
+  // The ceiling is seven moves from the floor, so the last three here have nowhere to go.
+  for _ in 0..10 { visit.scout(means, is_upward: true) }
+  expect shows_bench(visit.tab)
+  for _ in 0..7 { visit.scout(means, is_upward: false) }
+  expect not shows_bench(visit.tab)
+  visit.look_at(Pose.start())
+  visit.shows(Pose.start())
 }
