@@ -16,7 +16,8 @@ It's written in Stet, whose pages are experimental. It has been tried only in Ch
 Type a letter, or tap its peg or its key. Each letter moves the next limb of a ghost: left hand,
 right hand, left foot, right foot, and on round into the next word. The pegs that you can take have
 a ring, and those that lead to a word are lit. **Enter** climbs the word, **Backspace** deletes a
-letter, and **Esc** clears them all. Drag or scroll a tall wall to look ahead.
+letter, and **Esc** clears them all. To look along a tall wall, drag it, scroll it, or press **↑**
+and **↓**.
 
 End a word with a hand on the top row to win a star, and to learn the verse that the wall was
 lettered around. There's another star for making par, and one for using no hints. A hint spells one

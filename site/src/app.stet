@@ -5,7 +5,7 @@ import ./game
 import ./panel/header { Header }
 import ./panel/panel { Panel }
 import ./rules/dictionary { Letter }
-import ./stage { Stage }
+import ./stage { Stage, look_along }
 
 // A click never leaves the focus on a button, so that Enter goes on meaning "climb".
 view Page() {
@@ -14,6 +14,8 @@ view Page() {
     class="game dark"
     tabindex="-1"
     on.keydown={press(event)}
+    on.keydown.up.prevent={look_along(2)}
+    on.keydown.down.prevent={look_along(-2)}
     on.mousedown.prevent={Window.focus("game")}
   >
     <Header/>

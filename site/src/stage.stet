@@ -5,6 +5,7 @@ import ./game
 import ./remarks
 import ./paint/brush { Brush }
 import ./paint/picture { Cues, paint_picture }
+import ./rules/pose { row_height }
 import ./scene/camera { Camera }
 import ./scene/point { center_of }
 import ./scene/performer { figures_of }
@@ -16,6 +17,10 @@ const tap_radius = 44.0
 
 var pointers = gestures.Pointers.new()
 var scene = Scene(game.climb)
+
+// A key's event doesn't give the canvas's width and height, so they're kept from the last frame.
+var size: (F64, F64)? = none
+
 live figures = figures_of(game.climb)
 live cues = Cues { choices: game.choices, is_worried: game.remark.tone == :bad }
 
@@ -46,6 +51,7 @@ fn advance(seconds: F64) {
 
 fn paint(canvas: HTMLCanvasElement, brush: Brush) {
   camera = camera_for(F64(canvas.client_width), F64(canvas.client_height))
+  @size = (camera.width, camera.height)
   aim(canvas, brush, camera)
   paint_picture(brush, camera.frame(), game.wall, game.climb, @scene, @cues)
 }
@@ -68,6 +74,13 @@ fn aim(canvas: HTMLCanvasElement, brush: Brush, camera: Camera) {
 fn scout(event: PointerEvent, motion: gestures.Motion) {
   camera = camera_for(event.width, event.height)
   @scene.focus_y = camera.center().y - motion.dy / camera.scale()
+  @scene.is_scouting = true
+}
+
+// Looks some rows up the wall, or down it if they're negative.
+pub fn look_along(rows: i8) {
+  (width, height) = @size else return
+  @scene.focus_y = camera_for(width, height).center().y - F64(Int(rows) * row_height)
   @scene.is_scouting = true
 }
 

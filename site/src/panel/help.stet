@@ -25,7 +25,8 @@ pub view Help(on.close) {
       "Type, or tap the pegs. " <kbd>"Enter"</kbd> " climbs, " <kbd>"Backspace"</kbd>
       " deletes a letter, and "
       <kbd>"Esc"</kbd>
-      " clears them all. Drag or scroll a tall wall to look ahead."
+      " clears them all. To look along a tall wall, drag it, scroll it, or press "
+      <kbd>"↑"</kbd> " and " <kbd>"↓"</kbd> "."
     </p>
     <footer><button class="primary" on.click={on.close()}>"Got it"</button></footer>
   </dialog.Dialog>
