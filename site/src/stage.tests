@@ -89,6 +89,16 @@ test "a drag that starts and ends on pegs types nothing" {
   expect draft(tab) == ""
 }
 
+test "a right click on a peg types nothing" {
+  tab = open_game()
+  (x, y) = peg_at(tab, 6, 4)
+  tab.point_at(css("canvas"), x, y)
+  tab.right_click(css("canvas"))
+  expect draft(tab) == ""
+  tap_peg(tab, 6, 4)
+  expect draft(tab) == "W"
+}
+
 test "the maker sits up when the puppet arrives, and not before" {
   tab = open_game()
 
