@@ -102,7 +102,7 @@ pub view Stage() {
     role="img"
     aria-label={remarks.on_picture(game.climb, game.choices)}
     on.mount={await animate(element)}
-    on.pointerdown={@pointers.press(event)}
+    on.pointerdown={if event.button == 0 { @pointers.press(event) }}
     on.pointermove={if @pointers.move(event) is some(motion) { scout(event, motion) }}
     on.pointerup={if @pointers.lift(event) { tap(event) }}
     on.pointercancel={@pointers.cancel(event)}
