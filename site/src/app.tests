@@ -148,6 +148,12 @@ test "on a phone, the wall and all the controls fit on the screen together" {
   expect wall.height > 300.0 and hint.y + hint.height <= 700.0
 }
 
+test "the wall shows on a desktop that's zoomed to 400%" {
+  tab = open_game()
+  tab.resize(320, 256)
+  expect tab.bounding_box(css("canvas")).width >= 200.0
+}
+
 test "random clicks and keys never break the page" {
   set_time_limit(2m)
   tab = open_game()
