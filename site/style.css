@@ -42,3 +42,8 @@ button { touch-action: manipulation }
 @media (max-width: 50rem) and (orientation: portrait) {
   .game { grid-template: "header" auto "stage" minmax(14rem, 1fr) "panel" auto / minmax(0, 1fr) }
 }
+
+/* There's no room beside the panel, and too little above it, so the page scrolls. */
+@media (width < 35.5rem) and (max-height: 34rem), (width < 35.5rem) and (orientation: landscape) {
+  .game { grid-template: "header" auto "stage" 14rem "panel" auto / minmax(0, 1fr); height: auto }
+}
