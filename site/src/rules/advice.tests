@@ -89,3 +89,7 @@ test "there's no hint in a trap, where words can be spelled but none leads on" {
   climb.take_back()
   expect plan_for(climb, []) is not none
 }
+
+test "a hint doesn't spell a slur, even where that climbs furthest" {
+  expect plan_for(climb_on("2027-03-16", "seem"), []) is some(plan) and plan[1] != "midgets"
+}
