@@ -6,7 +6,9 @@ import ./rules/levels { daily }
 var date = local_date()
 pub live level = daily(@date)
 
-fn local_date() -> Date { locale.local_date(Clock.now()) else panic("the clock gives no date") }
+fn local_date() -> Date {
+  locale.local_date(Clock.now()) else panic("the clock gives no date")
+}
 
 // One long sleep until midnight would run late, since timers stop while a device is asleep.
 task follow_date {
