@@ -1,6 +1,6 @@
 // Help for a player who's stuck.
 import ./climb { Climb }
-import ./dictionary { Letter, are_letters, longest_word }
+import ./dictionary { Letter, are_letters, is_coarse, longest_word }
 import ./pose { Pose, Spot }
 import ./search { Move, spell_out }
 import ./wall { Wall, is_solution, reaches_top }
@@ -59,6 +59,11 @@ pub fn completes(plan: [Text], climb: Climb) -> Bool {
 pub fn plan_for(climb: Climb, known: [Text]) -> List<Text>? {
   claim if result is some(plan) { completes(plan, climb) }
   claim if completes(known, climb) { result is not none }
+
+  // A hint never spells a coarse word, whatever the player has typed or climbed.
+  claim if result is some(plan) {
+    every at in climb.moves.size..plan.size { not is_coarse(plan[at]) }
+  }
 
   is_on_plan = completes(known, climb)
   if is_on_plan and known[climb.moves.size].starts_with(climb.draft) { return known }

@@ -84,3 +84,9 @@ pub fn is_word(letters: Str) -> Bool {
 
   built_in.words.get(built_in.words.partition_point(word => word < letters)) == letters
 }
+
+// A player may climb these, and saved climbs may hold them, but the game never suggests one.
+const coarse_file: Str = embed "coarse_words.txt"
+const coarse_words: Set<Text> = Set.of(coarse_file.words().list().map(word => Text(word)))
+
+pub fn is_coarse(word: Str) -> Bool { coarse_words.has(word) }
