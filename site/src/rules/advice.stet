@@ -54,24 +54,28 @@ pub fn completes(plan: [Text], climb: Climb) -> Bool {
   plan.size > done and plan[..done] == climb.words() and is_solution(climb.board, plan)
 }
 
+fn may_suggest(plan: [Text], climb: Climb) -> Bool {
+  completes(plan, climb) and not plan[climb.moves.size..].any(word => is_coarse(word))
+}
+
 // A whole climb for hints to follow. It goes on from the draft if it can. It's the `known` plan
 // wherever that will do, so a run of hints can't lead in a circle.
 pub fn plan_for(climb: Climb, known: [Text]) -> List<Text>? {
   claim if result is some(plan) { completes(plan, climb) }
-  claim if completes(known, climb) { result is not none }
+  claim if may_suggest(known, climb) { result is not none }
 
   // A hint never spells a coarse word, whatever the player has typed or climbed.
   claim if result is some(plan) {
     every at in climb.moves.size..plan.size { not is_coarse(plan[at]) }
   }
 
-  is_on_plan = completes(known, climb)
+  is_on_plan = may_suggest(known, climb)
   if is_on_plan and known[climb.moves.size].starts_with(climb.draft) { return known }
-  if find_way_up(climb, climb.draft) is some(plan) and completes(plan, climb) { return plan }
+  if find_way_up(climb, climb.draft) is some(plan) and may_suggest(plan, climb) { return plan }
   if is_on_plan { return known }
   if climb.draft.is_empty() { return none }
   fresh = try find_way_up(climb, "")
-  if completes(fresh, climb) { fresh } else { none }
+  if may_suggest(fresh, climb) { fresh } else { none }
 }
 
 // Undoing words always brings hints back, since there's a plan anywhere along the verse.
@@ -96,6 +100,7 @@ fn find_way_up(climb: Climb, opening: Str, budget: Int = search_budget) -> List<
     trail = try trails.pop(is_higher)
     for move in spell_out(climb.board, trail.pose) {
       if seen.has(move.pose) or (tried == 0 and not move.word.starts_with(opening)) { continue }
+      if is_coarse(move.word) { continue }
       words = trail.words + [move.word]
       if climb.board.is_at_top(move.pose) { return words }
       seen.add(move.pose)

@@ -93,3 +93,10 @@ test "there's no hint in a trap, where words can be spelled but none leads on" {
 test "a hint doesn't spell a slur, even where that climbs furthest" {
   expect plan_for(climb_on("2027-03-16", "seem"), []) is some(plan) and plan[1] != "midgets"
 }
+
+test "a climb that has a coarse word in it still gets hints, which don't repeat it after an undo" {
+  var climb = climb_on("2027-03-16", "seem midgets")
+  known = plan_for(climb, []) else panic("there's no plan")
+  climb.take_back()
+  expect plan_for(climb, known) is some(plan) and plan[1] != "midgets"
+}
