@@ -122,6 +122,21 @@ test "words can be undone one at a time, or all at once" {
   expect score(tab) == "6 0 4" and tab.is_disabled("Undo word")
 }
 
+test "a double tap on the last Climb doesn't throw the climb away" {
+  tab = open_game()
+  tab.resize(667, 340)
+  climb(tab, "wake little")
+  spell(tab, "puppet")
+  tab.point_at("Climb", 10.0, 15.0)
+  for _ in 0..2 {
+    tab.pointer_down()
+    tab.pointer_up()
+  }
+
+  tab.reload()
+  expect score(tab) == "0 3 4"
+}
+
 test "muting is remembered" {
   tab = open_game()
   expect tab.attribute("Mute", "aria-pressed") == "false"
