@@ -291,3 +291,16 @@ test "every screen that's left open overnight leads to the new day's wall" {
   tab.click(if is_choosing { css(".walls small", text: "Daily wall") } else { "Today's wall" })
   expect tab.texts(css(".wall-name")) == ["Daily wall · 2027-03-01"]
 }
+
+test "no one click in the panel loses more than a word, partway up or at the top" {
+  set_time_limit(3m)
+  words = nights[0].wall().verse[..each(2, 3)]
+  tab = open_game()
+  return_to(tab, "night-1", words)
+  for button in tab.texts(css(".panel button:not(.letter):not(.erase):not([disabled])")) {
+    return_to(tab, "night-1", words)
+    tab.click(button)
+    kept = json.decode<Progress>(tab.stored(:local, "progress") else panic("nothing is saved"))
+    expect kept.attempt("night-1").words.size >= words.size - 1
+  }
+}
