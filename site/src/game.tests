@@ -91,6 +91,7 @@ test "a worse climb leaves the best one on record, and the ending leads to the n
   tab = open_game()
   playing.climb(tab, "wake little puppet")
   tab.click("Start over")
+  tab.click("Drop")
   tab.click("Hint")
   playing.climb(tab, "ake little puppet")
   expect tab.count(css(".earned")) == 2

@@ -37,9 +37,10 @@ view Score() {
 }
 
 fn start_over() {
-  if game.climb.moves.size > 1 and not game.climb.is_finished() {
+  if game.climb.moves.size > 1 {
     question = "Drop back to the floor?"
-    if not await dialog.confirm(question, accept: "Drop", decline: "Keep climbing") { return }
+    decline = if game.climb.is_finished() { "Stay home" } else { "Keep climbing" }
+    if not await dialog.confirm(question, accept: "Drop", decline: decline) { return }
   }
 
   game.start_over()
