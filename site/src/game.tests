@@ -118,6 +118,14 @@ test "a save that's been tampered with goes only as far as the rules allow" {
   expect score(tab) == "5 1 4"
 }
 
+test "there's still a hint when the saved count is as high as it can go" {
+  tab = open_game()
+  tab.store(:local, "progress", `{"attempts":{"night-1":{"hints":4294967295}}}`)
+  tab.reload()
+  tab.click("Hint")
+  expect draft(tab) == "W" and playing.hints(tab) == "4294967295"
+}
+
 test "keys that are pressed in a dialog don't reach the puppet" {
   tab = open_game()
   spell(tab, "w")
