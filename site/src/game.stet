@@ -177,7 +177,7 @@ pub fn give_hint() {
   if draft == @climb.draft {
     @reply = Remark { text: "{draft.upper_ascii()} leads to the top. Press Climb.", tone: :good }
   } else {
-    @hints += 1
+    @hints = @hints.saturating_add(1)
     @climb.respell(draft)
     save()
   }
