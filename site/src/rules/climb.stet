@@ -56,6 +56,8 @@ pub fn Climb.add_letter(edit self, letter: dictionary.Letter) {
   spec step = (old @board).step(old @ghost, letter)
   spec has_room = not (old self).is_finished() and (old @draft).size < longest_word
   claim succeeds == (has_room and step is not none)
+  claim (fails :finished) == (old self).is_finished()
+  claim (fails :out_of_reach) == (has_room and step is none)
   claim if succeeds {
     step == @ghost and @draft.bytes == (old @draft).bytes + [letter]
   }
@@ -115,6 +117,7 @@ pub fn Climb.refusal(self) -> WordRefusal? {
 // The puppet climbs to exactly where its ghost is.
 pub fn Climb.play(edit self) {
   claim succeeds == ((old self).refusal() is none)
+  claim if fails reason { (old self).refusal() == reason }
   claim if succeeds {
     @pose() == old @ghost and @moves == old @moves + [Move { word: old @draft, pose: old @ghost }]
   }
