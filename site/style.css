@@ -44,6 +44,6 @@ button { touch-action: manipulation }
 }
 
 /* There's no room beside the panel, and too little above it, so the page scrolls. */
-@media (width < 35.5rem) and (max-height: 34rem), (width < 35.5rem) and (orientation: landscape) {
+@media (width < 35.5rem) and (max-height: 28rem), (width < 35.5rem) and (orientation: landscape) {
   .game { grid-template: "header" auto "stage" 14rem "panel" auto / minmax(0, 1fr); height: auto }
 }

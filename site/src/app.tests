@@ -167,7 +167,7 @@ test "in a window of any shape, the wall has room and the controls can be reache
   set_time_limit(3m)
   tab = open_game()
   for width in [320, 427, 560, 568, 800, 801, 1600] {
-    for height in [200, 256, 320, 545, 900] {
+    for height in [200, 256, 320, 449, 545, 900] {
       tab.resize(width, height)
       wall = tab.bounding_box(css("canvas"))
       expect wall.width >= 200.0 and wall.height >= 200.0
