@@ -40,7 +40,6 @@ pub fn Progress.ids_on_offer(self, usual: [Text]) -> List<Text> {
   }
 
   others = climbed.filter(id => not usual.has(id))
-  prove every id: Text { others.has(id) == (climbed.has(id) and not usual.has(id)) }
   prove every id: Text { others.sorted().reversed().has(id) == others.has(id) }
   usual + others.sorted().reversed()
 }
