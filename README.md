@@ -11,6 +11,21 @@ It's written in Stet, whose pages are experimental. It has been tried only in Ch
     stet release                        # writes the site to site/dist
     stet build slow/hint_survey.stet && tmp/hint_survey     # tries hints on ten years of walls
 
+## Questions for the owner
+
+- **Must the word that can begin next be one that would be accepted?** Today it need only be in the
+  list and in reach. So DIG is accepted on 2027-07-06, though every word after it is refused as a
+  dead end, and the player is told to undo. Looking one word further would remove 105 of the
+  nights' 108 traps, but would cut short a saved climb that ends in one.
+- **Should "No hints" mean that Hint was never pressed?** Today a hint that adds no letter is free,
+  so a player can ask whether a word leads to the top and keep the star. They can also take hints,
+  start over, and type the same words.
+- **Should coarse words be refused?** Hints avoid those in rules/coarse_words.txt, but they can be
+  climbed, and pegs are lit toward them. Removing them would cut some saved climbs short.
+- **Should a half-spelled word be saved?** It's lost at a reload or a change of wall, though any
+  hints that it took stay counted.
+- **May the word list be published?** Its license hasn't been confirmed.
+
 ## How to play
 
 Type a letter, or tap its peg or its key. Each letter moves the next limb of a ghost: left hand,
@@ -42,14 +57,17 @@ there would leave all four limbs within their lengths. So a limb can't stay wher
 | The climb is over at the first word that ends with either hand on the top row. | The ending. |
 | The search finds just the words that can be played. Every letter in reach is offered, and is lit exactly when one of the given words goes on with it. | That the page gives the search's words to the lighting, and draws the result. |
 | A replay stays on its board, and takes the words in order until the rules refuse one. On the same board, a climb's words bring back all of its moves. | Saving the words, and that the board is the same. Every peg is pinned, for the seven nights and each day from 2027 to 2036. |
+| A saved climb is replaced exactly when the save names it as the one that it last saw. No other wall's is touched. | That a tab names the one that it showed, and follows the other tabs. |
+| Every wall with a word or a star saved is among those offered. | Drawing that list, its order, and that today's wall changes at midnight. |
 | Every wall's verse is made of built-in words that lead from the floor to the top, within par. That holds because the verse is replayed and checked each time a wall is made. | That making a wall succeeds, for those nights and days, and that there are pegs under the first pose. |
-| The plan that hints follow goes on from your words to the top. That too is checked on every call. Given the verse, there's a plan anywhere along it, including the floor. | That the page gives it the verse, and that a plan is found elsewhere. The search is limited, and says so if it gives up. |
+| The plan that hints follow goes on from your words to the top. None of its new words is on the coarse list. Both are checked on every call. Given the verse, there's a plan anywhere along it, including the floor. | That the page gives it the verse, and that a plan is found elsewhere. The search is limited, and says so if it gives up. |
 | A hint keeps the letters that agree with its word, and adds the next. | That its word is the plan's next, and counting the hints. |
 | Recording a finish never lowers the stars of any wall. It keeps the old result or the new, and changes nothing else. | Counting the stars, breaking a tie, and saving them. |
 
 A pose from which another word can begin isn't always one from which the top can be reached. That's
 what Undo is for. Nothing about the views or the painting is proved, and no test listens to the sound.
-The proofs are about calls that return, so they don't rule out a panic.
+The proofs are about calls that return, so they don't rule out a panic. A browser that's killed can
+lose its last minute of saves.
 
 ## How far a hint searches
 
@@ -59,7 +77,7 @@ and a phone will be slower.
 
 | From | Poses tried | Slowest timed | Gave up with a way to go |
 |-|-|-|-|
-| All 749,000 poses that a word can end in, on the seven nights | about 20 at most | 55 ms | never |
+| All 749,000 poses that a word can end in, on the seven nights | about 20 at most | 55 ms | once, where every way has a coarse word |
 | All 91,000 on 2027-05-15, the hardest daily wall found | about 1,000 at most | 520 ms | never |
 | 85,000 random poses, over every day from 2027 to 2036 | | | never |
 
@@ -82,5 +100,6 @@ extra/undo keeps copies of a value, but a climb is already the list of its own m
 
 rules/words.txt has about 40,000 words of three to eight letters. They're the lowercase American
 words of Vim's English spelling list, with a few common spellings added. Abbreviations, slurs and
-obscenities were weeded out by hand, so some may remain. Removing a word cuts short any saved climb
-that used it, or that needed it to go on.
+obscenities were weeded out by hand, and some remain. Those that are known are in
+rules/coarse_words.txt, which is safe to add to. Removing a word from words.txt cuts short any saved
+climb that used it, or that needed it to go on.

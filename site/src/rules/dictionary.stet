@@ -85,7 +85,7 @@ pub fn is_word(letters: Str) -> Bool {
   built_in.words.get(built_in.words.partition_point(word => word < letters)) == letters
 }
 
-// A player may climb these, and saved climbs may hold them, but the game never suggests one.
+// A player may climb these, and saved climbs may hold them, but a hint never spells one.
 const coarse_file: Str = embed "coarse_words.txt"
 const coarse_words: Set<Text> = Set.of(coarse_file.words().list().map(word => Text(word)))
 
