@@ -20,8 +20,8 @@ It's written in Stet, whose pages are experimental. It has been tried only in Ch
 - **Should "No hints" mean that Hint was never pressed?** Today a hint that adds no letter is free,
   so a player can ask whether a word leads to the top and keep the star. They can also take hints,
   start over, and type the same words.
-- **Should coarse words be refused?** Hints avoid those in rules/coarse_words.txt, but they can be
-  climbed, and pegs are lit toward them. Removing them would cut some saved climbs short.
+- **Should coarse words be refused?** Hints avoid those in rules/unsuggested_words.txt, but they can
+  be climbed, and pegs are lit toward them. Removing them would cut some saved climbs short.
 - **Should a half-spelled word be saved?** It's lost at a reload or a change of wall, though any
   hints that it took stay counted.
 - **May the word list be published?** Its license hasn't been confirmed.
@@ -60,7 +60,7 @@ there would leave all four limbs within their lengths. So a limb can't stay wher
 | A saved climb is replaced exactly when the save names it as the one that it last saw. No other wall's is touched. | That a tab names the one that it showed, and follows the other tabs. |
 | Every wall with a word or a star saved is among those offered. | Drawing that list, its order, and that today's wall changes at midnight. |
 | Every wall's verse is made of built-in words that lead from the floor to the top, within par. That holds because the verse is replayed and checked each time a wall is made. | That making a wall succeeds, for those nights and days, and that there are pegs under the first pose. |
-| The plan that hints follow goes on from your words to the top. None of its new words is on the coarse list. Both are checked on every call. Given the verse, there's a plan anywhere along it, including the floor. | That the page gives it the verse, and that a plan is found elsewhere. The search is limited, and says so if it gives up. |
+| The plan that hints follow goes on from your words to the top. None of its new words is unsuggested. Both are checked on every call. Given the verse, there's a plan anywhere along it, including the floor. | That the page gives it the verse, and that a plan is found elsewhere. The search is limited, and says so if it gives up. |
 | A hint keeps the letters that agree with its word, and adds the next. | That its word is the plan's next, and counting the hints. |
 | Recording a finish never lowers the stars of any wall. It keeps the old result or the new, and changes nothing else. | Counting the stars, breaking a tie, and saving them. |
 
@@ -101,5 +101,5 @@ extra/undo keeps copies of a value, but a climb is already the list of its own m
 rules/words.txt has about 40,000 words of three to eight letters. They're the lowercase American
 words of Vim's English spelling list, with a few common spellings added. Abbreviations, slurs and
 obscenities were weeded out by hand, and some remain. Those that are known are in
-rules/coarse_words.txt, which is safe to add to. Removing a word from words.txt cuts short any saved
-climb that used it, or that needed it to go on.
+rules/unsuggested_words.txt, which is safe to add to. Removing a word from words.txt cuts short any
+saved climb that used it, or that needed it to go on.

@@ -5,7 +5,7 @@ import random
 import time { Date }
 import /site/src/rules/advice { plan_for }
 import /site/src/rules/climb { Climb }
-import /site/src/rules/dictionary { is_coarse }
+import /site/src/rules/dictionary { is_unsuggested }
 import /site/src/rules/levels { daily }
 import /site/src/rules/pose { Pose }
 import /site/src/rules/search { spell_out }
@@ -15,7 +15,7 @@ const words_a_climb = 3
 
 data Findings { hints: Int = 0, traps: Int = 0, misses: List<Text> = [] }
 
-// The slow and obvious way, which has no limit. Like a hint, it uses no coarse word.
+// The slow and obvious way, which has no limit. Like a hint, it uses no unsuggested word.
 fn has_way_up(climb: Climb) -> Bool {
   var pending: List<Pose> = [climb.pose()], seen = Set<Pose>()
   while pending.pop() is some(pose) {
@@ -23,7 +23,7 @@ fn has_way_up(climb: Climb) -> Bool {
     if seen.has(pose) { continue }
     seen.add(pose)
     for move in spell_out(climb.board, pose) {
-      if not is_coarse(move.word) { pending.push(move.pose) }
+      if not is_unsuggested(move.word) { pending.push(move.pose) }
     }
   }
 

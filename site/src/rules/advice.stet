@@ -1,6 +1,6 @@
 // Help for a player who's stuck.
 import ./climb { Climb }
-import ./dictionary { Letter, are_letters, is_coarse, longest_word }
+import ./dictionary { Letter, are_letters, is_unsuggested, longest_word }
 import ./pose { Pose, Spot }
 import ./search { Move, spell_out }
 import ./wall { Wall, is_solution, reaches_top }
@@ -55,7 +55,7 @@ pub fn completes(plan: [Text], climb: Climb) -> Bool {
 }
 
 fn may_suggest(plan: [Text], climb: Climb) -> Bool {
-  completes(plan, climb) and not plan[climb.moves.size..].any(word => is_coarse(word))
+  completes(plan, climb) and not plan[climb.moves.size..].any(word => is_unsuggested(word))
 }
 
 // A whole climb for hints to follow. It goes on from the draft if it can. It's the `known` plan
@@ -64,9 +64,9 @@ pub fn plan_for(climb: Climb, known: [Text]) -> List<Text>? {
   claim if result is some(plan) { completes(plan, climb) }
   claim if may_suggest(known, climb) { result is not none }
 
-  // A hint never spells a coarse word, whatever the player has typed or climbed.
+  // A hint never spells an unsuggested word, whatever the player has typed or climbed.
   claim if result is some(plan) {
-    every at in climb.moves.size..plan.size { not is_coarse(plan[at]) }
+    every at in climb.moves.size..plan.size { not is_unsuggested(plan[at]) }
   }
 
   is_on_plan = may_suggest(known, climb)
@@ -100,7 +100,7 @@ fn find_way_up(climb: Climb, opening: Str, budget: Int = search_budget) -> List<
     trail = try trails.pop(is_higher)
     for move in spell_out(climb.board, trail.pose) {
       if seen.has(move.pose) or (tried == 0 and not move.word.starts_with(opening)) { continue }
-      if is_coarse(move.word) { continue }
+      if is_unsuggested(move.word) { continue }
       words = trail.words + [move.word]
       if climb.board.is_at_top(move.pose) { return words }
       seen.add(move.pose)

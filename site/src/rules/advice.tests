@@ -94,7 +94,7 @@ test "a hint doesn't spell a slur, even where that climbs furthest" {
   expect plan_for(climb_on("2027-03-16", "seem"), []) is some(plan) and plan[1] != "midgets"
 }
 
-test "a climb that has a coarse word in it still gets hints, which don't repeat it after an undo" {
+test "a climb that has an unsuggested word still gets hints, which don't repeat it after an undo" {
   var climb = climb_on("2027-03-16", "seem midgets")
   known = plan_for(climb, []) else panic("there's no plan")
   climb.take_back()

@@ -86,7 +86,7 @@ pub fn is_word(letters: Str) -> Bool {
 }
 
 // A player may climb these, and saved climbs may hold them, but a hint never spells one.
-const coarse_file: Str = embed "coarse_words.txt"
-const coarse_words: Set<Text> = Set.of(coarse_file.words().list().map(word => Text(word)))
+const unsuggested_file: Str = embed "unsuggested_words.txt"
+const unsuggested_words: Set<Text> = Set.of(unsuggested_file.words().list().map(word => Text(word)))
 
-pub fn is_coarse(word: Str) -> Bool { coarse_words.has(word) }
+pub fn is_unsuggested(word: Str) -> Bool { unsuggested_words.has(word) }

@@ -26,7 +26,7 @@ test "a stem lasts only while some word begins with it" {
   expect stem_of("puppx") is none
 }
 
-test "no coarse word is misspelled, which would let the real one through" {
-  for word in coarse_file.words() { expect is_word(word) and is_coarse(word) }
-  expect not is_coarse("puppet")
+test "no unsuggested word is misspelled, which would let the real one through" {
+  for word in unsuggested_file.words() { expect is_word(word) and is_unsuggested(word) }
+  expect not is_unsuggested("puppet")
 }

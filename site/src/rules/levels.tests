@@ -1,6 +1,6 @@
 import codec
 import sha256
-import ./dictionary { is_coarse, is_word }
+import ./dictionary { is_unsuggested, is_word }
 import ./pose { Pose }
 import ./search { playable_moves }
 import ./sketches { drawing_of }
@@ -35,7 +35,7 @@ test "every night begins with plenty of words to choose from" {
 
 test "the daily verses use only built-in words" {
   for word in each(adjectives, climbers, verbs, prepositions, scenery).words() {
-    expect is_word(word) and not is_coarse(word)
+    expect is_word(word) and not is_unsuggested(word)
   }
 }
 

@@ -1,7 +1,7 @@
 // A board that comes with a way up.
 import ./board { Board, leads_to }
 import ./climb { Climb, saved_climb_comes_back }
-import ./dictionary { is_coarse, is_word }
+import ./dictionary { is_unsuggested, is_word }
 import ./pose { Pose }
 import ./props { Prop }
 
@@ -46,14 +46,14 @@ pub type Wall {
   // Every wall can be climbed, by spelling the verse that it was lettered around.
   claim is_solution(@board, @verse) and reaches_top(@board, @verse)
   // The verse is shown at the top, and hints spell it.
-  claim every word in @verse { not is_coarse(word) }
+  claim every word in @verse { not is_unsuggested(word) }
 
 // This is the only way to make a wall.
 pub fn Wall.checked(take board: Board, take verse: List<Text>, take props: List<Prop>) -> Wall? {
-  spec is_polite = every word in old verse { not is_coarse(word) }
-  claim (result is not none) == (is_polite and is_solution(board, verse))
+  spec may_show = every word in old verse { not is_unsuggested(word) }
+  claim (result is not none) == (may_show and is_solution(board, verse))
 
-  if verse.any(word => is_coarse(word)) { return none }
+  if verse.any(word => is_unsuggested(word)) { return none }
   if is_solution(board, verse) { Wall { board, verse, props } } else { none }
 }
 
