@@ -85,7 +85,8 @@ pub fn is_word(letters: Str) -> Bool {
   built_in.words.get(built_in.words.partition_point(word => word < letters)) == letters
 }
 
-// A player may climb these, and saved climbs may hold them, but a hint never spells one.
+// These are coarse, or aren't really words. A player may climb them, and saved climbs may hold
+// them, but a hint never spells one.
 const unsuggested_file: Str = embed "unsuggested_words.txt"
 const unsuggested_words: Set<Text> = Set.of(unsuggested_file.words().list().map(word => Text(word)))
 
