@@ -1,7 +1,7 @@
 import json
 import test_tabs { BrowserTab, css, open_blank_tab, wait }
 import time
-import ./playing { draft, open_game, score, spell }
+import ./playing { draft, open_game, return_to, score, spell }
 
 with test_tabs
 
@@ -145,15 +145,6 @@ test "today's wall is named for the date, and its verse climbs it" {
   choose_wall(tab, "{today}")
   playing.climb(tab, levels.daily(today).recipe.verse)
   expect tab.is_visible("Home in 6 words") and tab.count(css(".onward button")) == 1
-}
-
-// Opens the page as someone would who had saved these words.
-fn return_to(tab: BrowserTab, id: Str, words: [Text]) {
-  var progress = Progress()
-  progress.current = id
-  expect progress.record_attempt(id, Attempt { words }, seen: Attempt {})
-  tab.store(:local, "progress", json.encode(progress))
-  tab.reload()
 }
 
 // The test letters these walls in native code, as they're pinned, and the page in JavaScript.

@@ -1,5 +1,7 @@
 // Steps and questions that the page's tests share.
+import json
 import test_tabs { BrowserTab, css, open_tab }
+import ./rules/progress { Attempt, Progress }
 
 pub fn open_game() -> BrowserTab {
   tab = open_tab("/")
@@ -25,3 +27,15 @@ pub fn remark(tab: BrowserTab) -> Text { tab.texts(css(".remark")).join("") }
 pub fn score(tab: BrowserTab) -> Text { tab.texts(css(".score dd"))[..3].join(" ") }
 
 pub fn hints(tab: BrowserTab) -> Text { tab.texts(css(".score dd"))[3] }
+
+// In the keyboard's order.
+pub fn lit_keys(tab: BrowserTab) -> Text { tab.texts(css(".letter.lit")).join("") }
+
+// Opens the page as someone would who had saved these words.
+pub fn return_to(tab: BrowserTab, id: Str, words: [Text]) {
+  var progress = Progress()
+  progress.current = id
+  expect progress.record_attempt(id, Attempt { words }, seen: Attempt {})
+  tab.store(:local, "progress", json.encode(progress))
+  tab.reload()
+}
