@@ -1,9 +1,9 @@
 // What the page says about the word that's being spelled.
-import ./rules/advice { Choice, is_promising }
+import ./rules/advice { Choice, has_lit_letter, is_promising, lights_lead_to_a_suggested_word }
 import ./rules/climb { Climb, LetterRefusal, WordRefusal }
 import ./rules/dictionary { longest_word, shortest_word }
 import ./rules/pose { Limb, Spot }
-import ./rules/search { Move }
+import ./rules/search { Move, playable_moves }
 
 pub type Tone = calm | good | bad
 pub data Remark { text: Text, tone: Tone = :calm }
@@ -35,6 +35,16 @@ pub fn on_draft(climb: Climb, moves: [Move]) -> Remark {
 
   if refusal == :dead_end { return on_refused_word(climb, :dead_end) }
   complaint("No word that can be climbed from here starts with {word}.")
+}
+
+// The page asks for a lit letter only while there's one to pick.
+pub proof fn asks_only_for_what_is_lit(climb: Climb) {
+  spec moves = playable_moves(climb.board, climb.pose())
+  claim if on_draft(climb, moves).text.starts_with("Pick a lit") { has_lit_letter(climb) }
+
+  if not climb.is_finished() and is_promising(moves, climb.draft) {
+    lights_lead_to_a_suggested_word(climb)
+  }
 }
 
 fn outcome(climb: Climb) -> Text {

@@ -1,4 +1,7 @@
-import ./rules/search { playable_moves }
+import ./rules/advice { choices_for }
+import ./rules/dictionary { is_unsuggested }
+import ./rules/levels
+import ./rules/search { playable_moves, spell_out }
 import ./rules/sketches { at, sketch }
 
 fn wordless() -> Climb {
@@ -20,4 +23,78 @@ test "a puppet with no word to play is told to go back" {
 test "a peg that loses a tie says so" {
   expect on_refused_peg(wordless(), at(7, 3), 'q').text
     == "The left hand takes the Q on its own side."
+}
+
+test "a dead end that begins only an unsuggested word has no lit letter to follow it" {
+  var climb = Climb(sketch("""
+    .....h.......
+    .....w.e.....
+    .............
+    .............
+    .....n.c.....
+    .............
+    """))
+  climb.respell("wen")
+  moves = playable_moves(climb.board, climb.pose())
+  expect climb.refusal() == :dead_end and moves.map(move => move.word) == ["wench"]
+  expect on_draft(climb, moves) == complaint("No lit letter follows WEN.")
+}
+
+// Every start of a word that's in reach, and each letter that could be typed after one.
+fn drafts_from(start: Climb) -> Set<Text> {
+  var drafts = Set<Text>()
+  for move in spell_out(start.board, start.pose()) {
+    for size in 0..=move.word.size { drafts.add(move.word.first_bytes(size)) }
+  }
+
+  var climb = copy start
+  for draft in copy drafts {
+    climb.respell(draft)
+    for choice in choices_for(climb, []) { drafts.add("{draft}{Char(choice.letter)}") }
+  }
+
+  drafts
+}
+
+// Works out the lights and the remark the plain way, from the playable words.
+fn check_advice(climb: Climb, moves: [Move]) {
+  (draft, shown) = (climb.draft, climb.draft.upper_ascii())
+  begun = moves.map(move => move.word).filter(word => word.starts_with(draft))
+  onward = begun.filter(word => word != draft and not is_unsuggested(word))
+  lit = choices_for(climb, moves).filter(it => it.is_promising).map(it => u8(it.letter))
+  expect Set.of(lit) == Set.of(onward.map(word => word[draft.size]))
+
+  said = on_draft(climb, moves)
+  if begun.has(draft) {
+    expect said.tone == :good and said.text.starts_with("{shown} ")
+  } else if not lit.is_empty() {
+    expect said.text == "Pick a lit letter for the {climb.ghost.next.label}."
+  } else if not begun.is_empty() and draft.is_empty() {
+    expect said.text == "No letter is lit here. Undo a word."
+  } else if not begun.is_empty() {
+    expect said.text == "No lit letter follows {shown}."
+  } else if dictionary.is_word(draft) {
+    expect said.text == "{shown} is a dead end: no word could begin from that pose."
+  } else {
+    expect said.text == "No word that can be climbed from here starts with {shown}."
+  }
+}
+
+test "whatever is typed, the lights and the remark agree with the words that can be played" {
+  set_time_limit(2m)
+  (id, words) = each(
+    ("night-1", ""),
+    ("night-4", ""),
+    ("night-4", "disc mete"),
+    ("night-7", "she fell asleep"),
+    ("2027-03-16", "seem"),
+  )
+  level = levels.find(id) else panic("there's no such level")
+  var climb = Climb.replay(level.wall().board, words.words().list().map(word => Text(word)))
+  expect climb.words().join(" ") == words
+  moves = playable_moves(climb.board, climb.pose())
+  for draft in drafts_from(climb) {
+    climb.respell(draft)
+    check_advice(climb, moves)
+  }
 }

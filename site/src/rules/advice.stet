@@ -1,8 +1,9 @@
 // Help for a player who's stuck.
+import ./board { passes_through }
 import ./climb { Climb }
 import ./dictionary { Letter, are_letters, is_unsuggested, longest_word }
 import ./pose { Pose, Spot }
-import ./search { Move, spell_out }
+import ./search { Move, playable_moves, spell_out }
 import ./wall { Wall, is_solution, reaches_top }
 
 // A search for a way up gives up after trying this many poses, so that the page can't hang. Most
@@ -31,10 +32,11 @@ pub fn choices_for(climb: Climb, moves: [Move]) -> List<Choice> {
       == (has_room and climb.board.step(climb.ghost, letter) is not none)
   }
 
-  // A peg is lit exactly when one of the moves goes on with its letter.
+  // A peg is lit exactly when one of the moves that isn't unsuggested goes on with its letter.
   claim every choice in result {
     choice.is_promising == any move in moves {
       (climb.draft.bytes + [choice.letter]).is_prefix_of(move.word.bytes)
+        and not is_unsuggested(move.word)
     }
   }
 
@@ -42,6 +44,41 @@ pub fn choices_for(climb: Climb, moves: [Move]) -> List<Choice> {
   climb.board.targets(climb.ghost).map((letter, spot) => {
     Choice { letter, spot, is_promising: is_promising(moves, "{climb.draft}{Char(letter)}") }
   })
+}
+
+pub spec fn has_lit_letter(climb: Climb) -> Bool {
+  any choice in choices_for(climb, playable_moves(climb.board, climb.pose())) {
+    choice.is_promising
+  }
+}
+
+// Following the lights never leaves a player with only unsuggested words to finish. Either they've
+// spelled some other word that can be climbed, or another letter is lit.
+pub proof fn lights_lead_to_a_suggested_word(climb: Climb) {
+  spec moves = playable_moves(climb.board, climb.pose())
+
+  require not climb.is_finished() and is_promising(moves, climb.draft)
+
+  claim (climb.refusal() is none and not is_unsuggested(climb.draft)) or has_lit_letter(climb)
+
+  prove every move in moves {
+    is_ahead = climb.draft.bytes.is_prefix_of(move.word.bytes) and move.word != climb.draft
+    if is_ahead and not is_unsuggested(move.word) { has_lit_letter(climb) }
+  } by {
+    next_letter_is_lit(climb, move)
+  }
+}
+
+proof fn next_letter_is_lit(climb: Climb, move: Move) {
+  require playable_moves(climb.board, climb.pose()).has(move) and not is_unsuggested(move.word)
+  require climb.draft.bytes.is_prefix_of(move.word.bytes) and move.word != climb.draft
+  require not climb.is_finished()
+  claim has_lit_letter(climb)
+
+  letter = move.word.bytes[climb.draft.size]
+  passes_through(climb.board, climb.pose(), move.word.bytes)
+  prove move.word.bytes[..climb.draft.size + 1] == climb.draft.bytes + [letter]
+  prove climb.board.step(climb.ghost, letter) is not none
 }
 
 // Whether a plan begins with the words that have been climbed, and goes on from there to the top.
