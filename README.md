@@ -20,8 +20,6 @@ It's written in Stet, whose pages are experimental. It has been tried only in Ch
 - **Should "No hints" mean that Hint was never pressed?** Today a hint that adds no letter is free,
   so a player can ask whether a word leads to the top and keep the star. They can also take hints,
   start over, and type the same words.
-- **Should coarse words be refused?** Hints avoid those in rules/unsuggested_words.txt, but they can
-  be climbed, and pegs are lit toward them. Removing them would cut some saved climbs short.
 - **Should a half-spelled word be saved?** It's lost at a reload or a change of wall, though any
   hints that it took stay counted.
 - **May the word list be published?** Its license hasn't been confirmed.
@@ -30,9 +28,15 @@ It's written in Stet, whose pages are experimental. It has been tried only in Ch
 
 Type a letter, or tap its peg or its key. Each letter moves the next limb of a ghost: left hand,
 right hand, left foot, right foot, and on round into the next word. The pegs that you can take have
-a ring, and those that lead to a word are lit. **Enter** climbs the word, **Backspace** deletes a
-letter, and **Esc** clears them all. To look along a tall wall, drag it, scroll it, or press **↑**
-and **↓**.
+a ring, and those that lead to a suggested word are lit. **Enter** climbs the word, **Backspace**
+deletes a letter, and **Esc** clears them all. To look along a tall wall, drag it, scroll it, or
+press **↑** and **↓**.
+
+Every word is suggested except those in rules/unsuggested_words.txt, which are coarse or aren't
+really words. An *unsuggested* word lights no peg and is never hinted. It can still be typed,
+previewed and climbed, and counts as a word that can begin. Where the draft can't be climbed and
+begins only such words, the page says "No lit letter follows CRET." If the draft is empty, it says
+"No letter is lit here. Undo a word."
 
 End a word with a hand on the top row to win a star, and to learn the verse that the wall was
 lettered around. There's another star for making par, and one for using no hints. A hint spells one
@@ -55,7 +59,8 @@ there would leave all four limbs within their lengths. So a limb can't stay wher
 | A word is accepted exactly when it's in the list, and ends at the top or where another can be spelled. Otherwise the right reason is given, and the climb stays as it was. | Reading the list from its file, and the wording of a refusal. The list's order is checked as the page is built. |
 | Climbing records the draft, empties it, and puts the puppet where its ghost was. Undo drops the last word and the draft. Neither changes the board or an earlier word. | That the board being climbed is the one that's drawn. |
 | The climb is over at the first word that ends with either hand on the top row. | The ending. |
-| The search finds just the words that can be played. Every letter in reach is offered, and is lit exactly when one of the given words goes on with it. | That the page gives the search's words to the lighting, and draws the result. |
+| The search finds just the words that can be played. Every letter in reach is offered, and is lit exactly when one of the given words that isn't unsuggested goes on with it. | That the page gives the search's words to the lighting, draws the result and tells a screen reader. Reading the unsuggested words from their file. |
+| While the draft begins a playable word that's suggested, either it is one or another letter is lit. The remark "Pick a lit letter" comes only when one is lit. | The other remarks, which are compared with a plain model for every draft from five poses. That the first night's welcome has lit pegs to point to. |
 | A replay stays on its board, and takes the words in order until the rules refuse one. On the same board, a climb's words bring back all of its moves. | Saving the words, and that the board is the same. Every peg is pinned, for the seven nights and each day from 2027 to 2036. |
 | A saved climb is replaced exactly when the save names it as the one that it last saw. No other wall's is touched. | That a tab names the one that it showed, and follows the other tabs. |
 | Every wall with a word or a star saved is among those offered. | Drawing that list, its order, and that today's wall changes at midnight. |

@@ -33,6 +33,12 @@ pub fn on_draft(climb: Climb, moves: [Move]) -> Remark {
     return Remark { text: "Pick a lit letter for the {climb.ghost.next.label}." }
   }
 
+  // Any playable words that the draft begins are unsuggested.
+  if climb.draft.is_empty() { return complaint("No letter is lit here. Undo a word.") }
+  if moves.any(move => move.word.starts_with(climb.draft)) {
+    return complaint("No lit letter follows {word}.")
+  }
+
   if refusal == :dead_end { return on_refused_word(climb, :dead_end) }
   complaint("No word that can be climbed from here starts with {word}.")
 }

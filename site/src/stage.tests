@@ -65,6 +65,17 @@ test "a peg is lit only if it's the one that its letter would take, and leads to
     == "A puppet has reached row 3 of 9. Lit pegs: A on row 3, E on row 3, O on row 4."
 }
 
+test "a peg that leads only to an unsuggested word isn't lit or read out, and can still be tapped" {
+  set_time_limit(2m)
+  tab = open_game()
+  spell(tab, "cre")
+  wait(1s)
+  expect peg_color(tab, 6, 0) == lit and peg_color(tab, 12, 0) == plain
+  expect tab.name_of(css("canvas")).ends_with("Lit pegs: E on row 0, M on row 2, P on row 2.")
+  tap_peg(tab, 12, 0)
+  expect draft(tab) == "CRET"
+}
+
 test "tapping a peg types its letter, or says why it can't be taken" {
   tab = open_game()
   tap_peg(tab, 1, 9)

@@ -23,7 +23,7 @@ pub fn paint_pegs(brush: Brush, frame: Frame, board: Board) {
   }
 }
 
-// A peg in reach has a ring of the next limb's color. It's lit too if it leads to a word.
+// A peg in reach has a ring of the next limb's color. It's lit too if it leads to a suggested word.
 pub fn paint_choice(brush: Brush, choice: Choice, color: Str, seconds: F64) {
   center = center_of(choice.spot)
   if choice.is_promising {

@@ -14,7 +14,7 @@ pub view Help(on.close) {
       <strong>"Only a word makes the puppet climb. "</strong>
       "It needs {shortest_word} to {longest_word} letters, and has to end in a pose from which "
       "another word can begin. The pegs that you can take have a ring, "
-      "and those that lead to a word are lit."
+      "and those that lead to a word are lit. A few coarse or doubtful words get no light."
     </p>
     <p>
       <strong>"End a word with a hand on the top row, "</strong>

@@ -10,11 +10,13 @@ import ./wall { Wall, is_solution, reaches_top }
 // need fewer than ten, and the hardest that's known needs about a thousand.
 const search_budget = 2000
 
-// Whether these letters are one of the moves, or can still become one.
+// Whether these letters are a move that may be suggested, or can still become one.
 pub fn is_promising(moves: [Move], letters: Str) -> Bool {
-  claim result == any move in moves { letters.bytes.is_prefix_of(move.word.bytes) }
+  claim result == any move in moves {
+    letters.bytes.is_prefix_of(move.word.bytes) and not is_unsuggested(move.word)
+  }
 
-  moves.any(move => move.word.starts_with(letters))
+  moves.any(move => move.word.starts_with(letters) and not is_unsuggested(move.word))
 }
 
 // A letter that can be typed next, and the peg that it would take.

@@ -86,7 +86,7 @@ pub fn is_word(letters: Str) -> Bool {
 }
 
 // These are coarse, or aren't really words. A player may climb them, and saved climbs may hold
-// them, but a hint never spells one.
+// them, but a hint never spells one, and no peg is lit for one.
 const unsuggested_file: Str = embed "unsuggested_words.txt"
 const unsuggested_words: Set<Text> = Set.of(unsuggested_file.words().list().map(word => Text(word)))
 
