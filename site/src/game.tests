@@ -5,7 +5,7 @@ import ./playing { draft, open_game, return_to, score, spell }
 
 with test_tabs
 
-test "a hint adds a letter, mends a wrong one, and is free once the word is whole" {
+test "a hint adds a letter, mends a wrong one, and costs no more once the word is whole" {
   tab = open_game()
   tab.click("Hint")
   spell(tab, "t")
@@ -14,6 +14,29 @@ test "a hint adds a letter, mends a wrong one, and is free once the word is whol
   spell(tab, "ke")
   tab.click("Hint")
   expect playing.remark(tab) == "WAKE leads to the top. Press Climb." and playing.hints(tab) == "2"
+}
+
+test "a hint that only confirms a word counts once, is saved, and costs the star" {
+  set_time_limit(2m)
+  tab = open_game()
+  spell(tab, "wake")
+  for _ in 0..2 {
+    tab.click("Hint")
+    expect playing.remark(tab) == "WAKE leads to the top. Press Climb."
+    expect draft(tab) == "WAKE" and playing.hints(tab) == "1"
+  }
+
+  tab.reload()
+  expect playing.hints(tab) == "1"
+  playing.climb(tab, "wake little puppet")
+  expect tab.texts(css(".earned span")) == ["Reached the bench", "Par or better"]
+  expect tab.texts(css(".stars li:not(.earned) span")) == ["No hints"]
+}
+
+test "nobody pays again to hear that a hinted word is whole" {
+  tab = open_game()
+  for _ in 0..5 { tab.click("Hint") }
+  expect draft(tab) == "WAKE" and playing.hints(tab) == "4"
 }
 
 test "undoing doesn't give hints back, but starting over does" {
@@ -165,15 +188,18 @@ test "a saved climb over the spare pegs comes back whole, on every night and som
   }
 }
 
-test "in a trap, a hint costs nothing and says to undo, after which there is one" {
+test "in a trap, a hint counts and says to undo, after which there is one" {
+  set_time_limit(2m)
   tab = open_game()
   return_to(tab, "2029-12-23", ["cow"])
   tab.click("Hint")
   expect playing.remark(tab) == "The puppet can't see a way up from here. Undo a word."
-  expect playing.hints(tab) == "0" and draft(tab) == ""
+  expect playing.hints(tab) == "1" and draft(tab) == ""
   tab.click("Undo word")
   tab.click("Hint")
-  expect playing.hints(tab) == "1" and draft(tab).size == 1
+  expect playing.hints(tab) == "2" and draft(tab).size == 1
+  tab.click("Start over")
+  expect playing.hints(tab) == "0"
 }
 
 test "a word that's refused in an old tab doesn't erase the climb that another has saved" {
@@ -212,6 +238,17 @@ test "a tab that slept through another's save can't erase it, whatever is done t
   expect score(tab) == "1 2 4" and playing.hints(tab) == "2"
   tab.reload()
   expect score(tab) == "1 2 4" and playing.hints(tab) == "2"
+}
+
+test "a tab that slept through a fresh start can't confirm a word for the new climb" {
+  set_time_limit(2m)
+  tab = open_game()
+  tab.click("Hint")
+  spell(tab, "ake")
+  tab.store(:local, "progress", `{"attempts":{"night-1":{}}}`, is_heard: false)
+  tab.click("Hint")
+  expect playing.remark(tab) == "This climb has changed in another tab. Carry on from here."
+  expect draft(tab) == "" and playing.hints(tab) == "0"
 }
 
 test "a climb goes on while storage is full, cleared or unreadable, and is saved once it can be" {
