@@ -1,4 +1,5 @@
 import json
+import random
 import test_tabs { BrowserTab, css, open_blank_tab, wait }
 import time
 import ./playing { draft, open_game, return_to, score, spell }
@@ -200,6 +201,72 @@ test "in a trap, a hint counts and says to undo, after which there is one" {
   expect playing.hints(tab) == "2" and draft(tab).size == 1
   tab.click("Start over")
   expect playing.hints(tab) == "0"
+}
+
+test "a hint that sees no way up is counted in another tab too, and only once" {
+  set_time_limit(2m)
+  first = open_game()
+  return_to(first, "2029-12-23", ["cow"])
+  second = open_game()
+  first.click("Hint")
+  expect playing.hints(second) == "1"
+  second.click("Hint")
+  expect playing.hints(first) == "1" and playing.hints(second) == "1"
+}
+
+type Step = hint | confirm | climb_on | undo | start_over | reload | change_tab
+
+// A run takes seconds in Chromium, so there are only a few. Each has every kind of step twice.
+fn shuffled_steps(seed: Int) -> List<Step> {
+  var steps: List<Step> = Step.all[..] + Step.all, rng = random.new(seed)
+  rng.shuffle(edit steps)
+  steps
+}
+
+test "whatever is done in two tabs, the star says whether Hint was pressed" {
+  set_time_limit(4m)
+  steps = shuffled_steps(each(1..=4))
+  (verse, tabs) = (["wake", "little", "puppet"], [open_game(), open_game()])
+  var turn = 0, climbed = 0, was_pressed = false
+  for step in steps {
+    tab = tabs[turn]
+    match step {
+      :hint | :confirm => {
+        if step == :confirm { respell(tab, verse[climbed]) }
+        tab.click("Hint")
+        was_pressed = true
+      }
+      :climb_on => if climbed < 2 {
+        respell(tab, verse[climbed])
+        tab.press("enter")
+        climbed += 1
+      }
+      :undo => if climbed > 0 {
+        tab.click("Undo word")
+        climbed -= 1
+      }
+      :start_over => if climbed > 0 or was_pressed {
+        tab.click("Start over")
+        if climbed > 1 { tab.click("Drop") }
+        climbed = 0
+        was_pressed = false
+      }
+      :reload => tab.reload()
+      :change_tab => turn = 1 - turn
+    }
+
+    for tab_shown in tabs { expect (playing.hints(tab_shown) != "0") == was_pressed }
+  }
+
+  tabs[turn].press("escape")
+  playing.climb(tabs[turn], verse[climbed..].join(" "))
+  expect tabs[turn].texts(css(".earned span")).has("No hints") == not was_pressed
+  expect wall_records(tabs[turn])[0] == if was_pressed { "★★☆ 3 words" } else { "★★★ 3 words" }
+}
+
+fn respell(tab: BrowserTab, word: Str) {
+  tab.press("escape")
+  spell(tab, word)
 }
 
 test "a word that's refused in an old tab doesn't erase the climb that another has saved" {
