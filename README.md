@@ -17,9 +17,6 @@ It's written in Stet, whose pages are experimental. It has been tried only in Ch
   list and in reach. So DIG is accepted on 2027-07-06, though every word after it is refused as a
   dead end, and the player is told to undo. Looking one word further would remove 105 of the
   nights' 108 traps, but would cut short a saved climb that ends in one.
-- **Should "No hints" mean that Hint was never pressed?** Today a hint that adds no letter is free,
-  so a player can ask whether a word leads to the top and keep the star. They can also take hints,
-  start over, and type the same words.
 - **Should a half-spelled word be saved?** It's lost at a reload or a change of wall, though any
   hints that it took stay counted.
 - **May the word list be published?** Its license hasn't been confirmed.
@@ -39,10 +36,16 @@ begins only such words, the page says "No lit letter follows CRET." If the draft
 "No letter is lit here. Undo a word."
 
 End a word with a hand on the top row to win a star, and to learn the verse that the wall was
-lettered around. There's another star for making par, and one for using no hints. A hint spells one
-more letter of a way to the top. Undoing a word is free, but only starting over clears the hints.
-The browser remembers your place and your best result on each wall. Tabs that are on the same wall
-share one climb. A daily wall stays in the list while it has a word or a star saved.
+lettered around. There's another star for making par, and one for never pressing Hint during that
+climb. A hint spells one more letter of a way to the top, and each press that changes the draft is
+counted. A press that only confirms the word, or sees no way up, raises a count of 0 to 1 and leaves
+a higher one alone. Undoing a word is free, but only starting over clears the count, since that's a
+new climb.
+
+The browser remembers your place, your count of hints and your best result on each wall. Tabs that
+are on the same wall share one climb. If a tab has slept through a change to it, its next Hint only
+brings it up to date: there's no answer, and nothing is counted. A daily wall stays in the list
+while it has a word or a star saved.
 
 ## The rules that it keeps
 
@@ -66,7 +69,8 @@ there would leave all four limbs within their lengths. So a limb can't stay wher
 | Every wall with a word or a star saved is among those offered. | Drawing that list, its order, and that today's wall changes at midnight. |
 | Every wall's verse is made of built-in words that lead from the floor to the top, within par. That holds because the verse is replayed and checked each time a wall is made. | That making a wall succeeds, for those nights and days, and that there are pegs under the first pose. |
 | The plan that hints follow goes on from your words to the top. None of its new words is unsuggested. Both are checked on every call. Given the verse, there's a plan anywhere along it, including the floor. | That the page gives it the verse, and that a plan is found elsewhere. The search is limited, and says so if it gives up. |
-| A hint keeps the letters that agree with its word, and adds the next. | That its word is the plan's next, and counting the hints. |
+| A hint keeps the letters that agree with its word, and adds the next. | That its word is the plan's next. |
+| Counting a press of Hint leaves a count that misses "No hints". It adds one, unless the draft is unchanged and the count is already above 0, or the count can go no higher. Only Hint asks for a plan. | That every press is counted, saved and shared between tabs, that only starting over clears the count, and that a count of 0 earns the star. |
 | Recording a finish never lowers the stars of any wall. It keeps the old result or the new, and changes nothing else. | Counting the stars, breaking a tie, and saving them. |
 
 A pose from which another word can begin isn't always one from which the top can be reached. That's

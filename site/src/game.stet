@@ -8,7 +8,7 @@ import ./rules/levels { Level, nights }
 import ./rules/pose { Spot }
 import ./rules/progress { Attempt, Best, Progress }
 import ./rules/search { playable_moves }
-import ./rules/stars { Result }
+import ./rules/stars { Result, count_hint }
 import ./sound
 
 live saved = storage.slot("progress", Progress(), on.outside_change: catch_up())
@@ -163,8 +163,17 @@ pub fn start_over() {
   save()
 }
 
-// Spells one more letter of a word that leads to the top. It's free if it changes nothing.
+// Every press is saved, even if the count is as it was. That's how a tab that has slept finds out
+// that its climb has changed, and the save then withdraws the answer.
 pub fn give_hint() {
+  before = copy @climb.draft
+  show_hint()
+  @hints = count_hint(@hints, changes_draft: @climb.draft != before)
+  save()
+}
+
+// Spells one more letter of a word that leads to the top, or says why it doesn't.
+fn show_hint() {
   known = if completes(@wall.verse, @climb) { @wall.verse } else { @plan }
   found = plan_for(@climb, known) else {
     refuse(remarks.complaint("The puppet can't see a way up from here. Undo a word."))
@@ -177,8 +186,6 @@ pub fn give_hint() {
   if draft == @climb.draft {
     @reply = Remark { text: "{draft.upper_ascii()} leads to the top. Press Climb.", tone: :good }
   } else {
-    @hints = @hints.saturating_add(1)
     @climb.respell(draft)
-    save()
   }
 }

@@ -16,6 +16,20 @@ pub fn Result.earns(self, star: Star) -> Bool {
   }
 }
 
+// The count after a press of Hint. One that leaves the draft alone counts only if it's the first.
+pub fn count_hint(hints: u32, changes_draft: Bool) -> u32 {
+  // Any press costs the star.
+  claim every words: Int {
+    every par: Int { not Result { words, par, hints: result }.earns(:unaided) }
+  }
+
+  // No press costs more than one, and nobody pays again to hear that a hinted word is whole.
+  claim hints <= result <= hints + 1
+  claim (result == hints) == (hints == u32.max_value() or (hints > 0 and not changes_draft))
+
+  if changes_draft { hints.saturating_add(1) } else { max(hints, 1) }
+}
+
 pub fn Result.stars(self) -> Int { Star.all.count(star => @earns(star)) }
 
 pub fn star_row(earned: Int) -> Text {
