@@ -11,16 +11,6 @@ It's written in Stet, whose pages are experimental. It has been tried only in Ch
     stet release                        # writes the site to site/dist
     stet build slow/hint_survey.stet && tmp/hint_survey     # tries hints on ten years of walls
 
-## Questions for the owner
-
-- **Must the word that can begin next be one that would be accepted?** Today it need only be in the
-  list and in reach. So DIG is accepted on 2027-07-06, though every word after it is refused as a
-  dead end, and the player is told to undo. Looking one word further would remove 105 of the
-  nights' 108 traps, but would cut short a saved climb that ends in one.
-- **Should a half-spelled word be saved?** It's lost at a reload or a change of wall, though any
-  hints that it took stay counted.
-- **May the word list be published?** Its license hasn't been confirmed.
-
 ## How to play
 
 Type a letter, or tap its peg or its key. Each letter moves the next limb of a ghost: left hand,
@@ -73,10 +63,20 @@ there would leave all four limbs within their lengths. So a limb can't stay wher
 | Counting a press of Hint leaves a count that misses "No hints". It adds one, unless the draft is unchanged and the count is already above 0, or the count can go no higher. Only Hint asks for a plan. | That every press is counted, saved and shared between tabs, that only starting over clears the count, and that a count of 0 earns the star. |
 | Recording a finish never lowers the stars of any wall. It keeps the old result or the new, and changes nothing else. | Counting the stars, breaking a tie, and saving them. |
 
-A pose from which another word can begin isn't always one from which the top can be reached. That's
-what Undo is for. Nothing about the views or the painting is proved, and no test listens to the sound.
-The proofs are about calls that return, so they don't rule out a panic. A browser that's killed can
-lose its last minute of saves.
+Nothing about the views or the painting is proved, and no test listens to the sound. The proofs are
+about calls that return, so they don't rule out a panic.
+
+## Limits
+
+- **The word list's license is unconfirmed, and must be confirmed before a release.**
+- The word that can begin next need only be in the list and in reach. So DIG on 2027-07-06 is
+  accepted, though every word after it is a dead end, and the player is told to undo. Nor can the
+  top be reached from every pose that has a playable word.
+- A half-spelled word isn't saved. It's lost at a reload or a change of wall, though any hints that
+  it took stay counted.
+- The unsuggested words were picked by hand, and some may be missing.
+- On a phone, a peg in reach is now and then off the screen. Its key still works.
+- A browser that's killed can lose its last minute of saves.
 
 ## How far a hint searches
 

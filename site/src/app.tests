@@ -138,6 +138,24 @@ test "a word that no other could follow is warned of, and refused" {
   expect draft(tab) == "PEARLS" and score(tab) == "6 0 4"
 }
 
+test "a word is accepted though only dead ends can follow it, and the page says to undo" {
+  set_time_limit(2m)
+  tab = open_game()
+  return_to(tab, "2027-07-06", [])
+  climb(tab, "dig")
+  expect tab.texts(css(".climbed li")) == ["dig"]
+  expect remark(tab) == "Every word from here is a dead end. Undo a word."
+}
+
+test "a half-spelled word isn't saved, though its hint is" {
+  tab = open_game()
+  tab.click("Hint")
+  spell(tab, "a")
+  expect draft(tab) == "WA"
+  tab.reload()
+  expect draft(tab) == "" and playing.hints(tab) == "1"
+}
+
 test "a ninth letter is refused, and the eight can still be climbed" {
   tab = open_game()
   spell(tab, "pantsuits")
