@@ -86,13 +86,14 @@ and a phone will be slower.
 
 | From | Poses tried | Slowest timed | Gave up with a way to go |
 |-|-|-|-|
-| All 749,000 poses that a word can end in, on the seven nights | about 20 at most | 55 ms | once, where every way has a coarse word |
+| All 749,000 poses that a word can end in, on the seven nights | about 20 at most | 55 ms | 8 times, where every way has an unsuggested word |
 | All 91,000 on 2027-05-15, the hardest daily wall found | about 1,000 at most | 520 ms | never |
 | 85,000 random poses, over every day from 2027 to 2036 | | | never |
 
-The first two rows were counted once, by a copy of the search, and rules/advice.tests keeps their
-hardest poses. slow/hint_survey.stet repeats the third, so run it after changing the search. About
-one pose in 7,000 on the nights is a trap, with words to spell and no way up.
+The second row, and the first's poses and time, were measured once by a copy of the search, with a
+shorter list of unsuggested words. rules/advice.tests keeps their hardest poses.
+slow/hint_survey.stet repeats the third, so run it after changing the search or that list. About one
+pose in 7,000 on the nights is a trap, with words to spell and no way up.
 
 ## The code
 
