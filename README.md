@@ -53,7 +53,7 @@ there would leave all four limbs within their lengths. So a limb can't stay wher
 | Climbing records the draft, empties it, and puts the puppet where its ghost was. Undo drops the last word and the draft. Neither changes the board or an earlier word. | That the board being climbed is the one that's drawn. |
 | The climb is over at the first word that ends with either hand on the top row. | The ending. |
 | The search finds just the words that can be played. Every letter in reach is offered, and is lit exactly when one of the given words that isn't unsuggested goes on with it. | That the page gives the search's words to the lighting, draws the result and tells a screen reader. Reading the unsuggested words from their file. |
-| While the draft begins a playable word that's suggested, either it is one or another letter is lit. The remark "Pick a lit letter" comes only when one is lit. | The other remarks, which are compared with a plain model for every draft from five poses. That the first night's welcome has lit pegs to point to. |
+| Below the top, a draft that begins a playable, suggested word either is one or has a lit letter to follow it. The remark "Pick a lit letter" comes only when one is lit. | The other remarks, which are compared with a plain model for every draft from five poses. That the first night's welcome has lit pegs to point to. |
 | A replay stays on its board, and takes the words in order until the rules refuse one. On the same board, a climb's words bring back all of its moves. | Saving the words, and that the board is the same. Every peg is pinned, for the seven nights and each day from 2027 to 2036. |
 | A saved climb is replaced exactly when the save names it as the one that it last saw. No other wall's is touched. | That a tab names the one that it showed, and follows the other tabs. |
 | Every wall with a word or a star saved is among those offered. | Drawing that list, its order, and that today's wall changes at midnight. |
