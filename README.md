@@ -37,6 +37,27 @@ are on the same wall share one climb. If a tab has slept through a change to it,
 brings it up to date: there's no answer, and nothing is counted. A daily wall stays in the list
 while it has a word or a star saved.
 
+### Spools
+
+Every wall has four spools of thread, one for each limb. A limb takes its own by landing on that peg
+at any letter of a climbed word, and wears it from then on. Other limbs can use the peg, and take
+nothing. The ghost previews a taking, and undoing the word puts the spool back. Spools never change
+where a letter goes, or which pegs are lit.
+
+They hang on the verse's route, so all four can be brought home within par. The left foot's is hung
+first, nearest one fifth of the top row's number, then the left hand's at two fifths, the right
+foot's at three and the right hand's at four. Each goes on a peg that the verse puts its limb on,
+and the earliest wins a tie. None hangs on a starting peg, or with another.
+
+A spool *glows* while a playable, suggested word would take it, and that word is the draft or begins
+with it. That isn't a hint. Hint spells the verse while the words and the draft follow it. Otherwise
+it heads for a word that takes a glowing spool, if it finds a way to the top with one.
+
+No spool is needed to finish, or for a star, but the maker wakes only for all four. The list of
+walls shows the most that one finish has brought home, which needn't be the finish with the best
+stars. A result from before there were spools shows none until a finished climb on that wall is made
+or opened.
+
 ## The rules that it keeps
 
 The chest hangs at the middle of the four holds. A peg is *in reach* if no limb is on it, and moving
