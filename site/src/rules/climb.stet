@@ -40,6 +40,9 @@ pub fn Climb.new(take board: Board) -> Climb {
 // Where the puppet itself is.
 pub fn Climb.pose(self) -> Pose { pose_after(@moves) }
 
+// Where it was when the word with this index began.
+pub fn Climb.pose_before(self, index: Int) -> Pose { pose_after(@moves[..index]) }
+
 pub fn Climb.has_begun(self) -> Bool { not (@moves.is_empty() and @draft.is_empty()) }
 
 pub fn Climb.is_finished(self) -> Bool {

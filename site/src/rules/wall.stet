@@ -2,8 +2,10 @@
 import ./board { Board, leads_to }
 import ./climb { Climb, saved_climb_comes_back }
 import ./dictionary { is_unsuggested, is_word }
+import ./landings { has_landed, landings_so_far }
 import ./pose { Pose }
 import ./props { Prop }
+import ./spools { Spool, hang_spools, is_full_set }
 
 // Where some built-in words lead from the floor, a step for each letter. It makes no use of Climb.
 spec fn end_of(board: Board, words: [Text]) -> Pose? {
@@ -42,19 +44,30 @@ pub type Wall {
   pub readonly board: Board,
   pub readonly verse: List<Text>,
   pub readonly props: List<Prop>,
+  pub readonly spools: List<Spool>,
 }
   // Every wall can be climbed, by spelling the verse that it was lettered around.
   claim is_solution(@board, @verse) and reaches_top(@board, @verse)
   // The verse is shown at the top, and hints spell it.
   claim every word in @verse { not is_unsuggested(word) }
+  // Each limb has a spool, and the verse takes all four.
+  claim is_full_set(@spools)
+  claim every spool in @spools { has_landed(Climb.replay(@board, @verse), spool) }
 
 // This is the only way to make a wall.
 pub fn Wall.checked(take board: Board, take verse: List<Text>, take props: List<Prop>) -> Wall? {
   spec may_show = every word in old verse { not is_unsuggested(word) }
-  claim (result is not none) == (may_show and is_solution(board, verse))
+  spec has_room = spools_for(old board, old verse) is not none
+  claim (result is not none) == (may_show and is_solution(board, verse) and has_room)
 
   if verse.any(word => is_unsuggested(word)) { return none }
-  if is_solution(board, verse) { Wall { board, verse, props } } else { none }
+  if not is_solution(board, verse) { return none }
+  spools = try spools_for(board, verse)
+  Wall { board, verse, props, spools }
+}
+
+fn spools_for(board: Board, verse: [Text]) -> List<Spool>? {
+  hang_spools(landings_so_far(Climb.replay(board, verse)), board.top_row)
 }
 
 // A good climb gains eight rows in three words. The verse always makes par, so it can be done.
