@@ -24,7 +24,7 @@ test "a word is previewed as it's typed, and climbed at Enter" {
   expect remark(tab) == "Pick a lit letter for the left foot."
   spell(tab, "ke")
   expect draft(tab) == "WAKE" and score(tab) == "6 0 4"
-  expect remark(tab) == "WAKE climbs 1 row."
+  expect remark(tab) == "WAKE climbs 1 row. It takes 2 spools."
   tab.press("enter")
   tab.press("enter")
   expect draft(tab) == "" and score(tab) == "5 1 4"

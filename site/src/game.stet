@@ -8,6 +8,7 @@ import ./rules/levels { Level, nights }
 import ./rules/pose { Spot }
 import ./rules/progress { Attempt, Best, Progress }
 import ./rules/search { playable_moves }
+import ./rules/spools { taken_spools }
 import ./rules/stars { Result, count_hint }
 import ./sound
 
@@ -37,12 +38,13 @@ live moves = playable_moves(@wall.board, @pose)
 
 pub live choices = choices_for(@climb, @moves)
 pub live can_climb = @climb.refusal() is none
+pub live taken = taken_spools(@climb, @wall.spools)
 live is_newcomer = @level == nights[0] and not @climb.has_begun()
 
 live prompt = if @is_newcomer {
   remarks.welcome(@wall.verse[0])
 } else {
-  remarks.on_draft(@climb, @moves)
+  remarks.on_draft(@climb, @moves, @wall.spools)
 }
 
 pub live remark = @reply else @prompt

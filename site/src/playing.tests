@@ -28,6 +28,8 @@ pub fn score(tab: BrowserTab) -> Text { tab.texts(css(".score dd"))[..3].join(" 
 
 pub fn hints(tab: BrowserTab) -> Text { tab.texts(css(".score dd"))[3] }
 
+pub fn spools(tab: BrowserTab) -> Text { tab.texts(css(".score dd"))[4] }
+
 // In the keyboard's order.
 pub fn lit_keys(tab: BrowserTab) -> Text { tab.texts(css(".letter.lit")).join("") }
 

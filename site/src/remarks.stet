@@ -4,6 +4,7 @@ import ./rules/climb { Climb, LetterRefusal, WordRefusal }
 import ./rules/dictionary { longest_word, shortest_word }
 import ./rules/pose { Limb, Spot }
 import ./rules/search { Move, playable_moves }
+import ./rules/spools { Spool, previewed_spools, spool_count }
 
 pub type Tone = calm | good | bad
 pub data Remark { text: Text, tone: Tone = :calm }
@@ -12,12 +13,14 @@ pub fn complaint(take text: Text) -> Remark { Remark { text, tone: :bad } }
 
 pub fn capital(letter: u8) -> Text { "{Char(letter)}".upper_ascii() }
 
+pub fn out_of_four(spools: Int) -> Text { "{spools} of {spool_count}" }
+
 pub fn welcome(first_word: Str) -> Remark {
   Remark { text: "Spell a word from the lit pegs to climb. Try {first_word.upper_ascii()}." }
 }
 
 // `moves` are the words that can be played from the puppet's pose.
-pub fn on_draft(climb: Climb, moves: [Move]) -> Remark {
+pub fn on_draft(climb: Climb, moves: [Move], spools: [Spool]) -> Remark {
   word = climb.draft.upper_ascii()
   refusal = climb.refusal()
   if climb.is_finished() { return Remark { text: "The puppet is home.", tone: :good } }
@@ -26,7 +29,7 @@ pub fn on_draft(climb: Climb, moves: [Move]) -> Remark {
   }
 
   if refusal is none {
-    return Remark { text: "{word} {outcome(climb)}", tone: :good }
+    return Remark { text: "{word} {outcome(climb)}{haul(climb, spools)}", tone: :good }
   }
 
   if is_promising(moves, climb.draft) {
@@ -44,9 +47,9 @@ pub fn on_draft(climb: Climb, moves: [Move]) -> Remark {
 }
 
 // The page asks for a lit letter only while there's one to pick.
-pub proof fn asks_only_for_what_is_lit(climb: Climb) {
+pub proof fn asks_only_for_what_is_lit(climb: Climb, spools: [Spool]) {
   spec moves = playable_moves(climb.board, climb.pose())
-  claim if on_draft(climb, moves).text.starts_with("Pick a lit") { has_lit_letter(climb) }
+  claim if on_draft(climb, moves, spools).text.starts_with("Pick a lit") { has_lit_letter(climb) }
 
   if not climb.is_finished() and is_promising(moves, climb.draft) {
     lights_lead_to_a_suggested_word(climb)
@@ -58,6 +61,11 @@ fn outcome(climb: Climb) -> Text {
   gain = Int(climb.ghost.hand_row()) - climb.pose().hand_row()
   if gain == 0 { return "gains no height." }
   "{if gain > 0 { "climbs" } else { "drops" }} {gain.abs().with_noun("row", "rows")}."
+}
+
+fn haul(climb: Climb, spools: [Spool]) -> Text {
+  count = previewed_spools(climb, spools).size
+  if count == 0 { "" } else { " It takes {count.with_noun("spool", "spools")}." }
 }
 
 pub fn on_refused_letter(climb: Climb, letter: u8, refusal: LetterRefusal) -> Remark {

@@ -3,6 +3,8 @@ import ./rules/dictionary { is_unsuggested }
 import ./rules/levels
 import ./rules/search { playable_moves, spell_out }
 import ./rules/sketches { at, sketch }
+import ./rules/spools { plainly_taken }
+import ./rules/wall { Wall }
 
 fn wordless() -> Climb {
   Climb(sketch("""
@@ -16,7 +18,7 @@ fn wordless() -> Climb {
 
 test "a puppet with no word to play is told to go back" {
   climb = wordless()
-  expect on_draft(climb, playable_moves(climb.board, climb.pose()))
+  expect on_draft(climb, playable_moves(climb.board, climb.pose()), [])
     == complaint("Every word from here is a dead end. Undo a word.")
 }
 
@@ -37,7 +39,7 @@ test "a dead end that begins only an unsuggested word has no lit letter to follo
   climb.respell("wen")
   moves = playable_moves(climb.board, climb.pose())
   expect climb.refusal() == :dead_end and moves.map(move => move.word) == ["wench"]
-  expect on_draft(climb, moves) == complaint("No lit letter follows WEN.")
+  expect on_draft(climb, moves, []) == complaint("No lit letter follows WEN.")
 }
 
 // Every start of a word that's in reach, and each letter that could be typed after one.
@@ -57,16 +59,20 @@ fn drafts_from(start: Climb) -> Set<Text> {
 }
 
 // Works out the lights and the remark the plain way, from the playable words.
-fn check_advice(climb: Climb, moves: [Move]) {
+fn check_advice(climb: Climb, moves: [Move], wall: Wall) {
   (draft, shown) = (climb.draft, climb.draft.upper_ascii())
   begun = moves.map(move => move.word).filter(word => word.starts_with(draft))
   onward = begun.filter(word => word != draft and not is_unsuggested(word))
   lit = choices_for(climb, moves).filter(it => it.is_promising).map(it => u8(it.letter))
   expect Set.of(lit) == Set.of(onward.map(word => word[draft.size]))
 
-  said = on_draft(climb, moves)
+  said = on_draft(climb, moves, wall.spools)
   if begun.has(draft) {
     expect said.tone == :good and said.text.starts_with("{shown} ")
+    climbed = climb.words().join("")
+    more = plainly_taken(wall, climbed + draft).size - plainly_taken(wall, climbed).size
+    ending = [none, some("1 spool."), some("2 spools."), some("3 spools."), some("4 spools.")][more]
+    expect said.text.cut_text(" It takes ").1 == ending
   } else if not lit.is_empty() {
     expect said.text == "Pick a lit letter for the {climb.ghost.next.label}."
   } else if not begun.is_empty() and draft.is_empty() {
@@ -90,11 +96,12 @@ test "whatever is typed, the lights and the remark agree with the words that can
     ("2027-03-16", "seem"),
   )
   level = levels.find(id) else panic("there's no such level")
-  var climb = Climb.replay(level.wall().board, words.words().list().map(word => Text(word)))
+  wall = level.wall()
+  var climb = Climb.replay(wall.board, words.words().list().map(word => Text(word)))
   expect climb.words().join(" ") == words
   moves = playable_moves(climb.board, climb.pose())
   for draft in drafts_from(climb) {
     climb.respell(draft)
-    check_advice(climb, moves)
+    check_advice(climb, moves, wall)
   }
 }

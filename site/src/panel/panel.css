@@ -8,8 +8,8 @@
 }
 
 .score {
-  display: grid;
-  grid-template-columns: repeat(4, 1fr);
+  display: flex;
+  justify-content: space-around;
   margin: 0;
   padding: 0.6rem 0;
   border-block: 1px solid #3a2d22;
@@ -36,9 +36,9 @@
 .story { margin: 0.5rem 1rem; font: italic 1rem/1.6 var(--font-heading); color: var(--faded); text-align: center }
 
 @media (max-width: 50rem), (max-height: 34rem) {
-  .score { display: flex; justify-content: space-around; padding: 0.3rem 0 }
-  .score div { flex-direction: row; align-items: baseline; gap: 0.35rem }
-  .score dd { font-size: 1.05rem }
+  .score { padding: 0.2rem 0 }
+  .score dt { font-size: 0.7rem; line-height: 1.1 }
+  .score dd { font-size: 1rem; line-height: 1.1 }
   .tools button { min-height: 2.25rem; padding-inline: 0.5rem }
   .story, .climbed { display: none }
 }

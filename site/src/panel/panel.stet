@@ -2,6 +2,7 @@
 import icons { Icon }
 import widgets/dialog
 import ../game
+import ../remarks { out_of_four }
 import ./ending { Ending }
 import ./speller { Speller }
 
@@ -33,6 +34,7 @@ view Score() {
     <div><dt>"Words"</dt><dd>"{game.climb.moves.size}"</dd></div>
     <div><dt>"Par"</dt><dd>"{game.wall.par()}"</dd></div>
     <div><dt>"Hints"</dt><dd>"{game.result.hints}"</dd></div>
+    <div><dt>"Spools"</dt><dd>{out_of_four(game.taken.size)}</dd></div>
   </dl>
 }
 

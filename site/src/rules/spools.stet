@@ -1,5 +1,6 @@
 // The spools of thread that hang on a wall, one for each limb to fetch.
-import ./landings { Landing }
+import ./climb { Climb }
+import ./landings { Landing, has_landed, landings_of, landings_so_far, makes_landing }
 import ./pose { Limb, Pose, Spot }
 
 // A spool is known by the landing that takes it: its own limb, on its own peg.
@@ -48,4 +49,26 @@ fn is_free(spot: Spot, spools: [Spool]) -> Bool {
 // exact.
 fn fifths_off(spot: Spot, fifths: Int, top_row: u8) -> Int {
   (5 * Int(spot.row) - fifths * Int(top_row)).abs()
+}
+
+// They're worked out from the words each time, so no undo, reload or other tab can leave them
+// stale.
+pub fn taken_spools(climb: Climb, spools: [Spool]) -> List<Spool> {
+  claim result == spools.filter(spool => has_landed(climb, spool))
+
+  landings = landings_so_far(climb)
+  spools.filter(spool => landings.has(spool))
+}
+
+pub spec fn would_take(climb: Climb, letters: Str, spool: Spool) -> Bool {
+  not has_landed(climb, spool) and makes_landing(climb.board, climb.pose(), letters.bytes, spool)
+}
+
+// Those that the ghost has picked up, which count only once the draft is climbed.
+pub fn previewed_spools(climb: Climb, spools: [Spool]) -> List<Spool> {
+  claim result == spools.filter(spool => would_take(climb, climb.draft, spool))
+
+  (made, ahead) =
+    (landings_so_far(climb), landings_of(climb.board, climb.pose(), climb.draft.bytes))
+  spools.filter(spool => not made.has(spool) and ahead.has(spool))
 }

@@ -1,5 +1,7 @@
+import random
 import time { Date }
 import ./levels { daily, nights }
+import ./search { playable_moves }
 import ./sketches { at }
 import ./wall { Wall }
 
@@ -79,4 +81,44 @@ test "on every night and a year of days, the spools hang where a plain model put
   }
 
   for wall in walls { expect wall.spools == plainly_hung(wall) }
+}
+
+// The spools that some letters take from the floor. Each limb has every fourth letter.
+pub fn plainly_taken(wall: Wall, letters: Str) -> List<Spool> {
+  var pose = Pose.start(), met = List<Spool>()
+  for turn, letter in letters.bytes {
+    pose = wall.board.step(pose, letter) else panic("{letters} is out of reach")
+    met.push(Spool { limb: Limb.all[turn % 4], spot: pose.holds.spot(Limb.all[turn % 4]) })
+  }
+
+  wall.spools.filter(spool => met.has(spool))
+}
+
+test "the verse brings all four home on every night" {
+  wall = nights[each(0..nights.size)].wall()
+  expect taken_spools(Climb.replay(wall.board, wall.verse), wall.spools) == wall.spools
+}
+
+test "along a wandering climb, the spools taken and previewed agree with a plain model" {
+  set_time_limit(2m)
+  wall = nights[each(0, 1, 4)].wall()
+  var climb = Climb(wall.board), rng = random.new(each(1, 2))
+  for _ in 0..8 {
+    climbed = climb.words().join("")
+    taken = plainly_taken(wall, climbed)
+    moves = playable_moves(wall.board, climb.pose())
+    var fetching = List<Text>()
+    for move in moves {
+      climb.respell(move.word)
+      more = plainly_taken(wall, climbed + move.word).filter(spool => not taken.has(spool))
+      expect taken_spools(climb, wall.spools) == taken
+      expect previewed_spools(climb, wall.spools) == more
+      if not more.is_empty() { fetching.push(move.word) }
+    }
+
+    words = if fetching.is_empty() { moves.map(move => move.word) } else { fetching }
+    climb.respell(words[rng.below(words.size)])
+    climb.play()
+    if climb.is_finished() or rng.below(4) == 0 { climb.take_back() }
+  }
 }

@@ -1,0 +1,52 @@
+// The spools, as the page shows them. The first night's wall is drawn in app.tests.
+import test_tabs { css }
+import ./playing { climb, open_game, remark, return_to, spell, spools }
+
+with test_tabs
+
+test "a limb takes nothing from another's peg" {
+  tab = open_game()
+  spell(tab, "awe")
+  expect remark(tab) == "AWE climbs 1 row."
+  tab.press("enter")
+  expect tab.texts(css(".climbed li")) == ["awe"] and spools(tab) == "0 of 4"
+}
+
+test "spools count once they're climbed, in every tab, until their words are undone" {
+  set_time_limit(2m)
+  tab = open_game()
+  expect tab.texts(css(".score dt"))[4] == "Spools"
+  spell(tab, "wake")
+  expect remark(tab) == "WAKE climbs 1 row. It takes 2 spools." and spools(tab) == "0 of 4"
+  tab.press("enter")
+  expect spools(tab) == "2 of 4"
+  climb(tab, "little")
+  expect spools(tab) == "4 of 4"
+  tab.reload()
+  second = open_game()
+  expect spools(tab) == "4 of 4" and spools(second) == "4 of 4"
+  tab.click("Undo word")
+  expect spools(tab) == "2 of 4" and spools(second) == "2 of 4"
+  second.click("Start over")
+  expect spools(tab) == "0 of 4" and spools(second) == "0 of 4"
+}
+
+test "the last word takes spools too" {
+  tab = open_game()
+  climb(tab, "edit")
+  spell(tab, "waiter")
+  expect remark(tab) == "WAITER reaches the workbench! It takes 1 spool."
+    and spools(tab) == "1 of 4"
+  tab.press("enter")
+  expect spools(tab) == "2 of 4"
+}
+
+test "an unsuggested word takes a spool like any other" {
+  set_time_limit(2m)
+  tab = open_game()
+  return_to(tab, "night-2", ["hoe"])
+  spell(tab, "cretin")
+  expect remark(tab) == "CRETIN climbs 4 rows. It takes 1 spool."
+  tab.press("enter")
+  expect spools(tab) == "1 of 4"
+}
