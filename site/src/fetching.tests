@@ -1,13 +1,32 @@
 // The spools, as the page shows them. The first night's wall is drawn in app.tests.
 import test_tabs { css }
-import ./playing { climb, open_game, remark, return_to, spell, spools }
+import ./playing { climb, glowing, open_game, remark, return_to, spell, spools }
 
 with test_tabs
 
-test "a limb takes nothing from another's peg" {
+test "a screen reader hears where each remaining spool is, and whether it glows" {
+  set_time_limit(2m)
   tab = open_game()
+  climb(tab, "wake")
+  spell(tab, "lip")
+  expect tab.name_of(css("canvas")).starts_with(
+    "A puppet has reached row 4 of 9. The right foot's spool, on T on row 4, doesn't glow. "
+      + "The right hand's spool, on E on row 8, doesn't glow. Lit pegs: "
+  )
+  return_to(tab, "night-6", [])
+  for place in ["L on row 8", "N on row 14", "S on row 20", "A on row 27"] {
+    expect tab.name_of(css("canvas")).contains("spool, on {place}, doesn't glow.")
+  }
+}
+
+test "the glow narrows with the draft, and a limb takes nothing from another's peg" {
+  tab = open_game()
+  expect glowing(tab) == "left foot, left hand, right foot"
+  spell(tab, "c")
+  expect glowing(tab) == "left foot"
+  tab.press("escape")
   spell(tab, "awe")
-  expect remark(tab) == "AWE climbs 1 row."
+  expect remark(tab) == "AWE climbs 1 row." and glowing(tab) == ""
   tab.press("enter")
   expect tab.texts(css(".climbed li")) == ["awe"] and spools(tab) == "0 of 4"
 }
@@ -18,6 +37,7 @@ test "spools count once they're climbed, in every tab, until their words are und
   expect tab.texts(css(".score dt"))[4] == "Spools"
   spell(tab, "wake")
   expect remark(tab) == "WAKE climbs 1 row. It takes 2 spools." and spools(tab) == "0 of 4"
+  expect glowing(tab) == "left foot, left hand"
   tab.press("enter")
   expect spools(tab) == "2 of 4"
   climb(tab, "little")
@@ -41,11 +61,13 @@ test "the last word takes spools too" {
   expect spools(tab) == "2 of 4"
 }
 
-test "an unsuggested word takes a spool like any other" {
+test "an unsuggested word makes no spool glow, but takes one like any other" {
   set_time_limit(2m)
   tab = open_game()
   return_to(tab, "night-2", ["hoe"])
+  expect glowing(tab) == "left foot"
   spell(tab, "cretin")
+  expect glowing(tab) == ""
   expect remark(tab) == "CRETIN climbs 4 rows. It takes 1 spool."
   tab.press("enter")
   expect spools(tab) == "1 of 4"

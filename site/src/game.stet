@@ -1,7 +1,7 @@
 // The climb that's under way, and everything that a player can do to it.
 import storage
 import ./remarks { Remark }
-import ./rules/advice { choices_for, completes, hinted_draft, plan_for }
+import ./rules/advice { choices_for, completes, glowing_spools, hinted_draft, plan_for }
 import ./rules/climb { Climb }
 import ./rules/dictionary { Letter }
 import ./rules/levels { Level, nights }
@@ -39,6 +39,7 @@ live moves = playable_moves(@wall.board, @pose)
 pub live choices = choices_for(@climb, @moves)
 pub live can_climb = @climb.refusal() is none
 pub live taken = taken_spools(@climb, @wall.spools)
+pub live glowing = glowing_spools(@climb, @moves, @wall.spools)
 live is_newcomer = @level == nights[0] and not @climb.has_begun()
 
 live prompt = if @is_newcomer {

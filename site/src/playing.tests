@@ -41,3 +41,10 @@ pub fn return_to(tab: BrowserTab, id: Str, words: [Text]) {
   tab.store(:local, "progress", json.encode(progress))
   tab.reload()
 }
+
+// The limbs whose spools glow, as a screen reader hears them.
+pub fn glowing(tab: BrowserTab) -> Text {
+  heard = tab.name_of(css("canvas"))
+  sentences = heard.split('.').list().filter(sentence => sentence.ends_with(", glows"))
+  sentences.map(sentence => sentence.cut('\'').0.replace(" The ", "")).join(", ")
+}

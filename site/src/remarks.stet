@@ -105,10 +105,21 @@ pub fn on_refused_peg(climb: Climb, spot: Spot, letter: u8) -> Remark {
   complaint("The {next.label} takes the {capital(letter)} {better}.")
 }
 
-// The picture in words, for a screen reader.
-pub fn on_picture(climb: Climb, choices: [Choice]) -> Text {
-  if climb.is_finished() { return "The puppet sits on the workbench, beside its maker." }
+// The picture in words, for a screen reader. `hanging` are the spools that haven't been taken.
+pub fn on_picture(climb: Climb, choices: [Choice], hanging: [Spool], glowing: [Spool]) -> Text {
+  spools = hanging.map(spool => " {on_spool(climb, spool, glowing.has(spool))}").join("")
+  if climb.is_finished() {
+    return "The puppet sits on the workbench, beside its maker.{spools}"
+  }
+
   lit = choices.filter(it => it.is_promising).map(it => "{capital(it.letter)} on row {it.spot.row}")
   listed = if lit.is_empty() { "none" } else { lit.join(", ") }
-  "A puppet has reached row {climb.pose().hand_row()} of {climb.board.top_row}. Lit pegs: {listed}."
+  height = "row {climb.pose().hand_row()} of {climb.board.top_row}"
+  "A puppet has reached {height}.{spools} Lit pegs: {listed}."
+}
+
+fn on_spool(climb: Climb, spool: Spool, is_glowing: Bool) -> Text {
+  letter = climb.board.pegs.get(spool.spot) else panic("a spool hangs on no peg")
+  state = if is_glowing { "glows" } else { "doesn't glow" }
+  "The {spool.limb.label}'s spool, on {capital(letter)} on row {spool.spot.row}, {state}."
 }

@@ -1,4 +1,4 @@
-import ./rules/advice { choices_for }
+import ./rules/advice { choices_for, glowing_spools }
 import ./rules/dictionary { is_unsuggested }
 import ./rules/levels
 import ./rules/search { playable_moves, spell_out }
@@ -86,10 +86,21 @@ fn check_advice(climb: Climb, moves: [Move], wall: Wall) {
   }
 }
 
-test "whatever is typed, the lights and the remark agree with the words that can be played" {
+// `hauls` has each playable word, with the spools that it would add.
+fn check_glow(climb: Climb, moves: [Move], wall: Wall, hauls: Map<Text, List<Spool>>) {
+  wanted = wall.spools.filter(spool => hauls.any((word, more) => {
+    word.starts_with(climb.draft) and not is_unsuggested(word) and more.has(spool)
+  }))
+
+  expect glowing_spools(climb, moves, wall.spools) == wanted
+}
+
+test "whatever is typed, the lights, the glow and the remark agree with the words that can be played" {
   set_time_limit(2m)
   (id, words) = each(
     ("night-1", ""),
+    ("night-1", "wake"),
+    ("night-2", "hoe"),
     ("night-4", ""),
     ("night-4", "disc mete"),
     ("night-7", "she fell asleep"),
@@ -100,8 +111,15 @@ test "whatever is typed, the lights and the remark agree with the words that can
   var climb = Climb.replay(wall.board, words.words().list().map(word => Text(word)))
   expect climb.words().join(" ") == words
   moves = playable_moves(climb.board, climb.pose())
+  climbed = climb.words().join("")
+  hauls = Map.of(moves, move => {
+    taken = plainly_taken(wall, climbed)
+    (move.word, plainly_taken(wall, climbed + move.word).filter(spool => not taken.has(spool)))
+  })
+
   for draft in drafts_from(climb) {
     climb.respell(draft)
     check_advice(climb, moves, wall)
+    check_glow(climb, moves, wall, hauls)
   }
 }

@@ -22,6 +22,7 @@ var scene = Scene(game.climb)
 var size: (F64, F64)? = none
 
 live figures = figures_of(game.climb)
+live hanging = game.wall.spools.filter(spool => not game.taken.has(spool))
 live cues = Cues { choices: game.choices, is_worried: game.remark.tone == :bad }
 
 fn animate(canvas: HTMLCanvasElement) {
@@ -100,7 +101,7 @@ pub view Stage() {
   <canvas
     key={game.level.id}
     role="img"
-    aria-label={remarks.on_picture(game.climb, game.choices)}
+    aria-label={remarks.on_picture(game.climb, game.choices, @hanging, game.glowing)}
     on.mount={await animate(element)}
     on.pointerdown={if event.button == 0 { @pointers.press(event) }}
     on.pointermove={if @pointers.move(event) is some(motion) { scout(event, motion) }}

@@ -62,7 +62,11 @@ test "a peg is lit only if it's the one that its letter would take, and leads to
   expect peg_color(tab, 7, 3) == lit and peg_color(tab, 4, 4) == lit
   expect peg_color(tab, 8, 4) == plain and peg_color(tab, 10, 2) != lit
   expect tab.name_of(css("canvas"))
-    == "A puppet has reached row 3 of 9. Lit pegs: A on row 3, E on row 3, O on row 4."
+    == "A puppet has reached row 3 of 9. The left foot's spool, on K on row 2, glows. "
+      + "The left hand's spool, on W on row 4, glows. "
+      + "The right foot's spool, on T on row 4, glows. "
+      + "The right hand's spool, on E on row 8, doesn't glow. "
+      + "Lit pegs: A on row 3, E on row 3, O on row 4."
 }
 
 test "a peg that leads only to an unsuggested word isn't lit or read out, and can still be tapped" {

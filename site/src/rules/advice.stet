@@ -2,8 +2,10 @@
 import ./board { passes_through }
 import ./climb { Climb }
 import ./dictionary { Letter, are_letters, is_unsuggested, longest_word }
+import ./landings { landings_of, landings_so_far }
 import ./pose { Pose, Spot }
 import ./search { Move, playable_moves, spell_out }
+import ./spools { Spool, would_take }
 import ./wall { Wall, is_solution, reaches_top }
 
 // A search for a way up gives up after trying this many poses, so that the page can't hang. Most
@@ -81,6 +83,30 @@ proof fn next_letter_is_lit(climb: Climb, move: Move) {
   passes_through(climb.board, climb.pose(), move.word.bytes)
   prove move.word.bytes[..climb.draft.size + 1] == climb.draft.bytes + [letter]
   prove climb.board.step(climb.ghost, letter) is not none
+}
+
+// Whether a word may be suggested, and is the draft or begins with it.
+fn goes_on_from_draft(climb: Climb, word: Str) -> Bool {
+  word.starts_with(climb.draft) and not is_unsuggested(word)
+}
+
+// `moves` are the words that can be played from the puppet's pose, were the climb to go on.
+pub fn glowing_spools(climb: Climb, moves: [Move], spools: [Spool]) -> List<Spool> {
+  claim every spool: Spool {
+    result.has(spool)
+      == (spools.has(spool) and not climb.is_finished() and any move in moves {
+        climb.draft.bytes.is_prefix_of(move.word.bytes)
+          and not is_unsuggested(move.word)
+          and would_take(climb, move.word, spool)
+      })
+  }
+
+  if climb.is_finished() { return [] }
+  made = landings_so_far(climb)
+  ahead = moves
+    .filter(move => goes_on_from_draft(climb, move.word))
+    .flat_map(move => landings_of(climb.board, climb.pose(), move.word.bytes))
+  spools.filter(spool => not made.has(spool) and ahead.has(spool))
 }
 
 // Whether a plan begins with the words that have been climbed, and goes on from there to the top.
