@@ -1,6 +1,6 @@
 // The spools, as the page shows them. The first night's wall is drawn in app.tests.
 import test_tabs { css }
-import ./playing { climb, glowing, open_game, remark, return_to, spell, spools }
+import ./playing { climb, draft, glowing, hints, open_game, remark, return_to, spell, spools }
 
 with test_tabs
 
@@ -69,6 +69,19 @@ test "an unsuggested word makes no spool glow, but takes one like any other" {
   spell(tab, "cretin")
   expect glowing(tab) == ""
   expect remark(tab) == "CRETIN climbs 4 rows. It takes 1 spool."
+  tab.press("enter")
+  expect spools(tab) == "1 of 4"
+}
+
+test "off the verse, hints spell a word that takes the glowing spool" {
+  set_time_limit(2m)
+  tab = open_game()
+  return_to(tab, "night-5", [])
+  climb(tab, "earn")
+  expect glowing(tab) == "left foot" and hints(tab) == "0"
+  for _ in 0..5 { tab.click("Hint") }
+  expect draft(tab) == "GOUT" and hints(tab) == "4"
+  expect remark(tab) == "GOUT leads to the top. Press Climb."
   tab.press("enter")
   expect spools(tab) == "1 of 4"
 }

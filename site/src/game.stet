@@ -1,7 +1,7 @@
 // The climb that's under way, and everything that a player can do to it.
 import storage
 import ./remarks { Remark }
-import ./rules/advice { choices_for, completes, glowing_spools, hinted_draft, plan_for }
+import ./rules/advice { choices_for, glowing_spools, hinted_draft, plan_hint }
 import ./rules/climb { Climb }
 import ./rules/dictionary { Letter }
 import ./rules/levels { Level, nights }
@@ -177,8 +177,7 @@ pub fn give_hint() {
 
 // Spells one more letter of a word that leads to the top, or says why it doesn't.
 fn show_hint() {
-  known = if completes(@wall.verse, @climb) { @wall.verse } else { @plan }
-  found = plan_for(@climb, known) else {
+  found = plan_hint(@wall, @climb, @moves, @plan) else {
     refuse(remarks.complaint("The puppet can't see a way up from here. Undo a word."))
     return
   }

@@ -136,18 +136,67 @@ pub fn plan_for(climb: Climb, known: [Text]) -> List<Text>? {
 
   is_on_plan = may_suggest(known, climb)
   if is_on_plan and known[climb.moves.size].starts_with(climb.draft) { return known }
-  if find_way_up(climb, climb.draft) is some(plan) and may_suggest(plan, climb) { return plan }
+  onward = find_way_up(climb, word => word.starts_with(climb.draft))
+  if onward is some(plan) and may_suggest(plan, climb) { return plan }
   if is_on_plan { return known }
   if climb.draft.is_empty() { return none }
-  fresh = try find_way_up(climb, "")
+  fresh = try find_way_up(climb, _ => true)
   if may_suggest(fresh, climb) { fresh } else { none }
 }
 
+// The plan for a press of Hint: the verse, or else a way to a spool, or else any way up.
+// `last` is the plan that the press before it followed.
+pub fn plan_hint(wall: Wall, climb: Climb, moves: [Move], last: [Text]) -> List<Text>? {
+  claim if result is some(plan) { completes(plan, climb) }
+  claim if result is some(plan) {
+    every at in climb.moves.size..plan.size { not is_unsuggested(plan[at]) }
+  }
+
+  // It's the verse while the words and the draft follow that.
+  spec next = climb.moves.size
+  spec is_on_verse = completes(wall.verse, climb)
+  claim if is_on_verse and wall.verse[next].starts_with(climb.draft) { result == wall.verse }
+
+  // Spools never cost a hint, and change it only to a word that goes on from the draft and takes
+  // one.
+  spec usual = plan_for(climb, if is_on_verse { wall.verse } else { last })
+  claim result == usual
+    or (result is some(plan)
+      and plan[next].starts_with(climb.draft)
+      and any spool in wall.spools { would_take(climb, plan[next], spool) })
+
+  if not completes(wall.verse, climb) {
+    return plan_for_spool(climb, moves, wall.spools, last) else plan_for(climb, last)
+  }
+
+  if wall.verse[climb.moves.size].starts_with(climb.draft) { return wall.verse }
+  plan_for_spool(climb, moves, wall.spools, last) else plan_for(climb, wall.verse)
+}
+
+// A whole climb whose next word takes a glowing spool. It's the `known` one if that will do.
+fn plan_for_spool(climb: Climb, moves: [Move], spools: [Spool], known: [Text]) -> List<Text>? {
+  glowing = glowing_spools(climb, moves, spools)
+  if glowing.is_empty() { return none }
+  if may_suggest(known, climb) and fetches(climb, known[climb.moves.size], glowing) { return known }
+  plan = try find_way_up(climb, word => fetches(climb, word, glowing))
+  if may_suggest(plan, climb) and fetches(climb, plan[climb.moves.size], glowing) {
+    plan
+  } else {
+    none
+  }
+}
+
+fn fetches(climb: Climb, word: Str, spools: [Spool]) -> Bool {
+  goes_on_from_draft(climb, word)
+    and landings_of(climb.board, climb.pose(), word.bytes).any(landing => spools.has(landing))
+}
+
 // Undoing words always brings hints back, since there's a plan anywhere along the verse.
-pub proof fn hints_never_fail_on_the_verse(wall: Wall, climb: Climb) {
+pub proof fn hints_never_fail_on_the_verse(wall: Wall, climb: Climb, moves: [Move], last: [Text]) {
   require identical(climb.board, wall.board)
   require climb.words().is_prefix_of(wall.verse) and climb.moves.size < wall.verse.size
   claim plan_for(climb, wall.verse) is not none
+  claim plan_hint(wall, climb, moves, last) is not none
 }
 
 type Trail { words: List<Text>, pose: Pose }
@@ -156,15 +205,19 @@ fn is_higher(one: Trail, other: Trail) -> Bool {
   one.pose.holds.chest_y() > other.pose.holds.chest_y()
 }
 
-// Searches from the highest pose found so far. The next word has to begin with `opening`.
+// Searches from the highest pose found so far. The next word has to pass `may_open`.
 // Dead ends aren't sifted out, which would take most of the time, since they lead nowhere anyway.
-fn find_way_up(climb: Climb, opening: Str, budget: Int = search_budget) -> List<Text>? {
+fn find_way_up(
+  climb: Climb,
+  may_open: fn(Str) -> Bool,
+  budget: Int = search_budget,
+) -> List<Text>? {
   var trails = Heap<Trail>(), seen = Set<Pose>()
   trails.push(Trail { words: climb.words(), pose: climb.pose() }, is_higher)
   for tried in 0..budget {
     trail = try trails.pop(is_higher)
     for move in spell_out(climb.board, trail.pose) {
-      if seen.has(move.pose) or (tried == 0 and not move.word.starts_with(opening)) { continue }
+      if seen.has(move.pose) or (tried == 0 and not may_open(move.word)) { continue }
       if is_unsuggested(move.word) { continue }
       words = trail.words + [move.word]
       if climb.board.is_at_top(move.pose) { return words }

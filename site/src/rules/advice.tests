@@ -1,6 +1,7 @@
 import ./board { Board }
 import ./levels { nights }
 import ./search { playable_moves }
+import ./spools { previewed_spools }
 
 test "a hint adds one letter, and drops any that disagree" {
   expect hinted_draft("", "wake") == "w"
@@ -30,7 +31,13 @@ test "there's no plan if the top is out of reach, or has been reached" {
   expect plan_for(Climb.replay(wall.board, wall.verse), wall.verse) is none
 }
 
+fn hint_on(wall: Wall, climb: Climb, last: [Text]) -> List<Text> {
+  plan_hint(wall, climb, playable_moves(wall.board, climb.pose()), last)
+    else panic("no way up after {climb.words().join(" ")}")
+}
+
 test "after a few aimless words, hints lead all the way to the top of every night" {
+  set_time_limit(2m)
   wall = nights[each(0..nights.size)].wall()
   stride = each(7, 31, 101)
   var climb = Climb(wall.board), plan = wall.verse
@@ -41,7 +48,7 @@ test "after a few aimless words, hints lead all the way to the top of every nigh
   }
 
   while not climb.is_finished() {
-    plan = plan_for(climb, plan) else panic("no way up after {climb.words().join(" ")}")
+    plan = hint_on(wall, climb, plan)
     draft = hinted_draft(climb.draft, plan[climb.moves.size])
     if draft == climb.draft { climb.play() } else { climb.respell(draft) }
   }
@@ -67,7 +74,7 @@ test "even from a night's hardest pose, the search is short" {
     ("night-6", "crepe hob hall shy"),
     ("night-7", "ear his ripe"),
   )
-  expect find_way_up(climb_on(id, words), "", budget: 25) is not none
+  expect find_way_up(climb_on(id, words), _ => true, budget: 25) is not none
 }
 
 // On these days, most words lead up a blind alley, all of which the search tries before it turns
@@ -107,4 +114,55 @@ test "no spool glows once the climb is over, though a word from the top could ha
   in_reach = landings_of(climb.board, climb.pose(), moves[0].word.bytes)
   expect in_reach.any(spool => not landings_so_far(climb).has(spool))
   expect glowing_spools(climb, moves, in_reach).is_empty()
+}
+
+test "a hint keeps to the verse while the draft does, though another word would take a spool" {
+  wall = nights[1].wall()
+  var climb = Climb(wall.board), passed_over = 0
+  for word in wall.verse {
+    glowing = glowing_spools(climb, playable_moves(wall.board, climb.pose()), wall.spools)
+    expect hint_on(wall, climb, []) == wall.verse
+    climb.respell(word)
+    if not glowing.is_empty() and previewed_spools(climb, wall.spools).is_empty() {
+      passed_over += 1
+    }
+
+    climb.play()
+  }
+
+  expect passed_over > 0
+}
+
+test "off the verse, a hint heads for a spool from every draft where one glows" {
+  set_time_limit(2m)
+  (night, words) = each((1, ""), (1, "ace"), (2, "hoe"), (5, "earn"))
+  wall = nights[night - 1].wall()
+  var climb = climb_on("night-{night}", words), tried = 0
+  moves = playable_moves(wall.board, climb.pose())
+  usual = plan_for(climb, []) else panic("there's no plan")
+  for draft in Set.of(
+    moves.flat_map(move => [0, 1, 3].map(size => Text(move.word.first_bytes(size))))
+  ) {
+    climb.respell(draft)
+    if words.is_empty() and wall.verse[0].starts_with(draft) { continue }
+    plan = plan_hint(wall, climb, moves, usual)
+    if glowing_spools(climb, moves, wall.spools).is_empty() {
+      expect plan == plan_for(climb, if words.is_empty() { wall.verse } else { usual })
+    } else {
+      climb.respell((plan else panic("there's no plan"))[climb.moves.size])
+      expect climb.draft.starts_with(draft) and not previewed_spools(climb, wall.spools).is_empty()
+      tried += 1
+    }
+  }
+
+  expect tried > 0
+}
+
+test "a spool that only a trap would take isn't hinted, though it glows" {
+  var climb = climb_on("2029-12-23", "")
+  moves = playable_moves(climb.board, climb.pose()).filter(move => move.word == "cow")
+  spools = landings_of(climb.board, climb.pose(), "cow".bytes)[2..]
+  climb.respell("cow")
+  expect glowing_spools(climb, moves, spools) == spools
+  expect plan_for_spool(climb, moves, spools, []) is none
 }
