@@ -1,6 +1,8 @@
 // The spools, as the page shows them. The first night's wall is drawn in app.tests.
-import test_tabs { css }
-import ./playing { climb, draft, glowing, hints, open_game, remark, return_to, spell, spools }
+import test_tabs { BrowserTab, css }
+import ./playing {
+  choose_wall, climb, draft, glowing, hints, open_game, remark, return_to, score, spell, spools,
+}
 
 with test_tabs
 
@@ -84,4 +86,91 @@ test "off the verse, hints spell a word that takes the glowing spool" {
   expect remark(tab) == "GOUT leads to the top. Press Climb."
   tab.press("enter")
   expect spools(tab) == "1 of 4"
+}
+
+// What the list of walls says under the first night's name.
+fn first_record(tab: BrowserTab) -> Text {
+  tab.click(css(".wall-name"))
+  lines = tab.texts(css(".walls li:first-child span"))
+  tab.click("Close")
+  lines.join(", ")
+}
+
+fn ending(tab: BrowserTab) -> List<Text> { tab.texts(css(".ending .haul strong")) }
+
+test "the list keeps the most spools of any finish, beside the best stars and words" {
+  set_time_limit(2m)
+  tab = open_game()
+  climb(tab, "wake little")
+  expect first_record(tab) == "Partway up"
+  climb(tab, "puppet")
+  expect ending(tab) == ["4 of 4 spools"]
+  tab.click("Start over")
+  tab.click("Drop")
+  climb(tab, "ripe tapir")
+  expect ending(tab) == ["0 of 4 spools"]
+  tab.click("Copy result")
+  expect tab.copied()?.ends_with("\n★★★ 2 words, par 4, 0 of 4 spools") == true
+  expect first_record(tab) == "★★★ 2 words, 4 of 4 spools"
+  tab.reload()
+  expect first_record(tab) == "★★★ 2 words, 4 of 4 spools"
+}
+
+test "spools that were taken and never brought home set no record" {
+  set_time_limit(2m)
+  tab = open_game()
+  climb(tab, "wake")
+  tab.click("Undo word")
+  climb(tab, "ripe tapir")
+  expect first_record(tab) == "★★★ 2 words, 0 of 4 spools"
+}
+
+// As the page saved it before there were spools.
+fn old_save(current: Str) -> Text {
+  `{"current":"`
+    + current
+    + `","attempts":{`
+    + `"night-7":{"words":["she","fell","asleep","with"],"hints":0},`
+    + `"night-1":{"words":["edit","waiter"],"hints":0}},`
+    + `"bests":{"night-1":{"stars":3,"words":2}}}`
+}
+
+test "an older save opens with its spools, and its result gains them once that wall is opened" {
+  set_time_limit(2m)
+  tab = open_game()
+  tab.store(:local, "progress", old_save("night-7"), is_heard: false)
+  tab.reload()
+  expect score(tab) == "25 4 15" and spools(tab) == "1 of 4"
+  expect first_record(tab) == "★★★ 2 words"
+  choose_wall(tab, "The Floor")
+  expect ending(tab) == ["2 of 4 spools"]
+  expect first_record(tab) == "★★★ 2 words, 2 of 4 spools"
+}
+
+test "an older finish that the page opens on is recorded before it can be undone" {
+  set_time_limit(2m)
+  tab = open_game()
+  tab.store(:local, "progress", old_save("night-1"), is_heard: false)
+  tab.reload()
+  tab.click("Undo word")
+  tab.reload()
+  expect first_record(tab) == "★★★ 2 words, 2 of 4 spools"
+}
+
+test "a save from a tab that knows nothing of spools changes the count, but not the record" {
+  set_time_limit(2m)
+  tab = open_game()
+  climb(tab, "wake little puppet")
+  tab.store(:local, "progress", old_save("night-1"))
+  expect ending(tab) == ["2 of 4 spools"] and first_record(tab) == "★★★ 2 words, 4 of 4 spools"
+}
+
+test "a finish that's refused in a tab that slept sets no record" {
+  set_time_limit(2m)
+  tab = open_game()
+  climb(tab, "wake little")
+  newer = `{"attempts":{"night-1":{}},"bests":{"night-1":{"stars":1,"words":9}}}`
+  tab.store(:local, "progress", newer, is_heard: false)
+  climb(tab, "puppet")
+  expect spools(tab) == "0 of 4" and first_record(tab) == "★☆☆ 9 words"
 }

@@ -6,7 +6,7 @@ import ./rules/climb { Climb }
 import ./rules/dictionary { Letter }
 import ./rules/levels { Level, nights }
 import ./rules/pose { Spot }
-import ./rules/progress { Attempt, Best, Progress }
+import ./rules/progress { Attempt, Best, Hauls, Progress }
 import ./rules/search { playable_moves }
 import ./rules/spools { taken_spools }
 import ./rules/stars { Result, count_hint }
@@ -14,6 +14,8 @@ import ./sound
 
 live saved = storage.slot("progress", Progress(), on.outside_change: catch_up())
 pub live records = @saved.value
+live saved_hauls = storage.slot("spools", Hauls())
+pub live hauls = @saved_hauls.value
 
 pub var level = levels.find(@records.current) else nights[0]
 pub live wall = @level.wall()
@@ -73,7 +75,16 @@ fn resume(attempt: Attempt) {
 fn resume_saved() {
   @seen = @records.attempt(@level.id)
   resume(@seen)
+  record_haul()
 }
+
+// Opening a finished climb counts too, since it may have been saved before there were spools.
+fn record_haul() {
+  (id, count) = (@level.id, @taken.size)
+  if @climb.is_finished() { @saved_hauls.change(it => it.record(id, count)) }
+}
+
+task record_first_haul { record_haul() }
 
 // Follows what another tab has done on this wall. The draft is kept unless the puppet has moved.
 fn catch_up() {
@@ -100,6 +111,7 @@ fn save() {
 
   if is_saved {
     @seen = attempt
+    record_haul()
   } else {
     // A tab that the browser has frozen doesn't hear of other tabs' saves.
     resume_saved()

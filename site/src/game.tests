@@ -2,7 +2,7 @@ import json
 import random
 import test_tabs { BrowserTab, css, open_blank_tab, wait }
 import time
-import ./playing { draft, open_game, return_to, score, spell }
+import ./playing { choose_wall, draft, open_game, return_to, score, spell }
 
 with test_tabs
 
@@ -75,12 +75,8 @@ test "the ending gives the stars and the verse, and a result to copy" {
   expect tab.texts(css(".earned span")) == ["Reached the bench", "Par or better", "No hints"]
   expect tab.texts(css("q")) == ["wake little puppet"]
   tab.click("Copy result")
-  expect tab.copied() == "The Marionette Climbs, Night 1: The Floor\n★★★ 3 words, par 4"
-}
-
-fn choose_wall(tab: BrowserTab, title: Str) {
-  tab.click(css(".wall-name"))
-  tab.click(css(".walls strong", text: title))
+  expect tab.copied()
+    == "The Marionette Climbs, Night 1: The Floor\n★★★ 3 words, par 4, 4 of 4 spools"
 }
 
 fn wall_records(tab: BrowserTab) -> List<Text> {

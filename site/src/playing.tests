@@ -48,3 +48,8 @@ pub fn glowing(tab: BrowserTab) -> Text {
   sentences = heard.split('.').list().filter(sentence => sentence.ends_with(", glows"))
   sentences.map(sentence => sentence.cut('\'').0.replace(" The ", "")).join(", ")
 }
+
+pub fn choose_wall(tab: BrowserTab, title: Str) {
+  tab.click(css(".wall-name"))
+  tab.click(css(".walls strong", text: title))
+}

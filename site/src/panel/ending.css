@@ -14,6 +14,8 @@ h2 { margin: 0; font-size: 1.5rem }
   70% { transform: scale(1.25) }
 }
 
+.haul { margin: 0 }
+
 .verse { margin: 0; color: var(--faded) }
 .verse q { display: block; font: italic 1.15rem/1.35 var(--font-heading); color: var(--cream); text-wrap: balance }
 

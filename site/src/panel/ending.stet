@@ -2,6 +2,7 @@
 import icons { Icon }
 import widgets/toasts
 import ../game
+import ../remarks { out_of_four }
 import ../rules/stars { Star, star_row }
 import ../today
 
@@ -19,6 +20,7 @@ pub view Ending() {
         </li>
       }
     </ul>
+    <p class="haul"><strong>"{out_of_four(game.taken.size)} spools"</strong></p>
     <p class="verse">"This wall was lettered around " <q>{game.wall.verse.join(" ")}</q></p>
     <div class="onward">
       <button on.click={await copy_result()}><Icon name={icons.share_2}/>"Copy result"</button>
@@ -34,9 +36,10 @@ pub view Ending() {
 // It leaves out the words themselves, so that it spoils nothing for a friend.
 fn copy_result() {
   (level, result) = (game.level, game.result)
+  (words, spools) = (result.words.with_noun("word", "words"), out_of_four(game.taken.size))
   summary = """
     The Marionette Climbs, {level.heading}: {level.title}
-    {star_row(result.stars())} {result.words.with_noun("word", "words")}, par {result.par}
+    {star_row(result.stars())} {words}, par {result.par}, {spools} spools
     """
   if await Clipboard.write(summary) {
     toasts.show("Copied. Send it to a friend!", kind: :success)

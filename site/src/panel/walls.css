@@ -18,5 +18,5 @@
 .walls button:hover { background: #443324 }
 .walls [aria-current="true"] { border-color: var(--gold) }
 strong { font: bold 1rem var(--font-heading) }
-small, .record { font-size: 0.8rem; color: var(--faded) }
+small, .record, .haul { font-size: 0.8rem; color: var(--faded) }
 .best { color: var(--gold) }

@@ -1,6 +1,7 @@
 // The dialog for choosing a wall.
 import widgets/dialog
 import ../game
+import ../remarks { out_of_four }
 import ../rules/levels { Level, find, nights }
 import ../rules/stars { star_row }
 import ../today
@@ -36,6 +37,9 @@ view WallButton(level: Level, on.choose) {
       <span class="record best">
         "{star_row(best.stars)} {best.words.with_noun("word", "words")}"
       </span>
+      if game.hauls.most.get(level.id) is some(spools) {
+        <span class="haul">"{out_of_four(spools)} spools"</span>
+      }
     } else if game.records.attempt(level.id).words.is_empty() {
       <span class="record">"Not climbed"</span>
     } else {

@@ -88,6 +88,23 @@ pub fn Progress.record_finish(edit self, id: Str, finish: Best) {
   @bests[id] = finish
 }
 
+// The most spools brought home in one finish, by the ids of levels. It's saved apart from Progress,
+// where a tab left open from before there were spools would drop it at its next save.
+pub type Hauls { pub readonly most: Map<Text, Int> = Map() }
+pub Hauls is Json
+
+pub fn Hauls.new() -> Hauls { Hauls {} }
+
+pub fn Hauls.record(edit self, id: Str, spools: Int) {
+  claim @most.get(id) == max(spools, (old @most).get(id) else spools)
+  claim every other: Text { other == id or @most.get(other) == (old @most).get(other) }
+
+  // No wall's record ever falls.
+  claim every level, before in old @most { @most.get(level) is some(kept) and kept >= before }
+
+  @most[id] = max(spools, @most.get(id) else spools)
+}
+
 test "stars count first, and then words" {
   var progress = Progress {}
   for (stars, words) in [(1, 9), (3, 5), (2, 3), (3, 4), (3, 6)] {
