@@ -105,10 +105,14 @@ test "the list keeps the most spools of any finish, beside the best stars and wo
   expect first_record(tab) == "Partway up"
   climb(tab, "puppet")
   expect ending(tab) == ["4 of 4 spools"]
+  expect tab.texts(css(".haul")) == ["4 of 4 spools · The maker wakes: “Welcome home!”"]
+  expect tab.name_of(css("canvas")).ends_with("beside its maker, who wakes and greets it.")
   tab.click("Start over")
   tab.click("Drop")
   climb(tab, "ripe tapir")
   expect ending(tab) == ["0 of 4 spools"]
+  expect tab.texts(css(".haul")) == ["0 of 4 spools · The maker sleeps on."]
+  expect tab.name_of(css("canvas")).contains("who sleeps on. The left foot's spool, on K")
   tab.click("Copy result")
   expect tab.copied()?.ends_with("\n★★★ 2 words, par 4, 0 of 4 spools") == true
   expect first_record(tab) == "★★★ 2 words, 4 of 4 spools"

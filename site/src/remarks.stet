@@ -109,7 +109,8 @@ pub fn on_refused_peg(climb: Climb, spot: Spot, letter: u8) -> Remark {
 pub fn on_picture(climb: Climb, choices: [Choice], hanging: [Spool], glowing: [Spool]) -> Text {
   spools = hanging.map(spool => " {on_spool(climb, spool, glowing.has(spool))}").join("")
   if climb.is_finished() {
-    return "The puppet sits on the workbench, beside its maker.{spools}"
+    maker = if hanging.is_empty() { "wakes and greets it" } else { "sleeps on" }
+    return "The puppet sits on the workbench, beside its maker, who {maker}.{spools}"
   }
 
   lit = choices.filter(it => it.is_promising).map(it => "{capital(it.letter)} on row {it.spot.row}")

@@ -16,7 +16,7 @@ import ./sound
 const tap_radius = 44.0
 
 var pointers = gestures.Pointers.new()
-var scene = Scene(game.climb)
+var scene = Scene(game.climb, game.taken)
 
 // A key's event doesn't give the canvas's width and height, so they're kept from the last frame.
 var size: (F64, F64)? = none
@@ -27,7 +27,7 @@ live cues = Cues { choices: game.choices, is_worried: game.remark.tone == :bad }
 
 fn animate(canvas: HTMLCanvasElement) {
   brush = Brush { pen: canvas.get_context("2d") else return }
-  @scene = Scene(game.climb)
+  @scene = Scene(game.climb, game.taken)
   var last_frame = await Window.next_frame()
   loop {
     now = await Window.next_frame()
@@ -40,14 +40,14 @@ fn animate(canvas: HTMLCanvasElement) {
 }
 
 fn advance(seconds: F64) {
-  was_asleep = not @scene.is_maker_awake()
+  had_arrived = @scene.has_arrived()
   if Window.matches_media("(prefers-reduced-motion: reduce)") {
-    @scene.settle(game.climb)
-  } else if @scene.advance(game.climb, @figures, seconds) {
+    @scene.settle(game.climb, game.taken)
+  } else if @scene.advance(game.climb, game.taken, @figures, seconds) {
     sound.knock()
   }
 
-  if was_asleep and @scene.is_maker_awake() { sound.lullaby() }
+  if @scene.has_arrived() and not had_arrived { sound.lullaby() }
 }
 
 fn paint(canvas: HTMLCanvasElement, brush: Brush) {

@@ -114,7 +114,7 @@ test "a right click on a peg types nothing" {
   expect draft(tab) == "W"
 }
 
-test "the maker sits up when the puppet arrives, and not before" {
+test "the maker sits up when the puppet arrives with her spools, and not before" {
   tab = open_game()
 
   // Her gray hair comes up to here.
@@ -124,6 +124,25 @@ test "the maker sits up when the puppet arrives, and not before" {
   expect peg_color(tab, column, row) != "ded9d2"
   wait(8s)
   expect peg_color(tab, column, row) == "ded9d2"
+}
+
+test "the maker greets a puppet with all four spools, and sleeps on for one with fewer" {
+  set_time_limit(3m)
+  (words, is_awake) = each(("wake little puppet", true), ("edit waiter", false))
+  has_reduced_motion = each(false, true)
+  tab = open_game()
+  climb(tab, words)
+  for _ in 0..2 {
+    tab.set_reduced_motion(has_reduced_motion)
+    wait(if has_reduced_motion { 500ms } else { 8s })
+
+    // These are her hair, and the margin above her greeting.
+    expect (peg_color(tab, 8, 13) == "ded9d2") == is_awake
+    (x, y) = peg_at(tab, 3, 14)
+    expect (color_at(tab, x, y + 7.0) == "fff6e0") == is_awake
+    tab.reload()
+    tab.set_frame_rate(4)
+  }
 }
 
 test "with reduced motion, the puppet is on its pegs at once" {

@@ -20,6 +20,15 @@ pub fn paint_maker(brush: Brush, waking: F64, seconds: F64) {
   paint_forearm(brush, -1.0)
   paint_forearm(brush, 1.0)
   brush.faded(1.0 - 2.0 * waking, () => paint_snores(brush, seconds))
+  brush.faded(4.0 * waking - 2.0, () => paint_greeting(brush))
+}
+
+fn paint_greeting(brush: Brush) {
+  brush.outlined(
+    "M-380-312H-110q20 0 20 20v24L-70-232L-112-252H-380q-20 0-20-20v-20q0-20 20-20Z",
+    "#fff6e0",
+  )
+  brush.write("Welcome home!", point(-245.0, -282.0), 27.0, ink)
 }
 
 fn paint_head(brush: Brush, is_awake: Bool) {

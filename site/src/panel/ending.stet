@@ -3,6 +3,7 @@ import icons { Icon }
 import widgets/toasts
 import ../game
 import ../remarks { out_of_four }
+import ../rules/spools { wakes_maker }
 import ../rules/stars { Star, star_row }
 import ../today
 
@@ -20,7 +21,14 @@ pub view Ending() {
         </li>
       }
     </ul>
-    <p class="haul"><strong>"{out_of_four(game.taken.size)} spools"</strong></p>
+    <p class="haul">
+      <strong>"{out_of_four(game.taken.size)} spools"</strong>
+      if wakes_maker(game.climb, game.taken) {
+        " · The maker wakes: “Welcome home!”"
+      } else {
+        " · The maker sleeps on."
+      }
+    </p>
     <p class="verse">"This wall was lettered around " <q>{game.wall.verse.join(" ")}</q></p>
     <div class="onward">
       <button on.click={await copy_result()}><Icon name={icons.share_2}/>"Copy result"</button>

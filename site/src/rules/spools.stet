@@ -72,3 +72,7 @@ pub fn previewed_spools(climb: Climb, spools: [Spool]) -> List<Spool> {
     (landings_so_far(climb), landings_of(climb.board, climb.pose(), climb.draft.bytes))
   spools.filter(spool => not made.has(spool) and ahead.has(spool))
 }
+
+pub fn wakes_maker(climb: Climb, taken: [Spool]) -> Bool {
+  climb.is_finished() and taken.size == spool_count
+}

@@ -11,10 +11,10 @@ fn is_on(figure: Figure, pose: Pose) -> Bool {
 
 fn come_to_rest(edit scene: Scene, climb: Climb, has_reduced_motion: Bool) {
   if has_reduced_motion {
-    scene.settle(climb)
+    scene.settle(climb, [])
   } else {
     figures = figures_of(climb)
-    for _ in 0..40 { _ = scene.advance(climb, figures, 0.1) }
+    for _ in 0..40 { _ = scene.advance(climb, [], figures, 0.1) }
   }
 
   expect is_on(scene.performer.figure(), climb.pose()) and is_on(scene.ghost, climb.ghost)
@@ -25,7 +25,7 @@ test "on every night, the puppet and its ghost come to rest on their pegs, going
   wall = nights[each(0..nights.size)].wall()
   has_reduced_motion = each(false, true)
   var climb = Climb(wall.board)
-  var scene = Scene(climb)
+  var scene = Scene(climb, [])
 
   // After the last word, the puppet would leave the pegs for the bench.
   for word in wall.verse[..wall.verse.size - 1] {
