@@ -6,6 +6,7 @@ import ./rules/sketches
 
 with test_tabs
 
+const ink = "2b1a12"
 const plain = "a88054"
 const lit = "fff6dc"
 const left_hand = "ff8570"
@@ -41,11 +42,15 @@ fn tap_peg(tab: BrowserTab, column: Int, row: Int) {
 test "the ghost marks the pegs of a word, and the puppet ends up on those same pegs" {
   tab = open_game()
   holds = [(6, 4), (7, 3), (4, 2), (5, 3)]
+  wait(1s)
+  expect peg_color(tab, 8, 0) == right_foot
   spell(tab, "wake")
   wait(1s)
   expect holds.map(at => peg_color(tab, at.0, at.1))
     == [left_hand, right_hand, left_foot, right_foot]
-  expect peg_color(tab, 8, 0) == right_foot
+
+  // The puppet's boot has receded behind its peg.
+  expect peg_color(tab, 8, 0) == plain
   tab.press("enter")
   wait(3s)
   expect holds.map(at => peg_color(tab, at.0, at.1))
@@ -294,11 +299,35 @@ test "the view glides after the puppet and then its ghost, whose own limbs are d
   wait(3s)
   visit.middle = 13.0 * 84.0 + 70.0
 
-  // These are the ghost's right elbow and left knee.
-  expect visit.color(467, 1192) == right_hand and visit.color(297, 998) == left_foot
+  // These are the ghost's right forearm and left knee. Its right elbow is behind the L.
+  expect visit.color(438, 1186) == right_hand and visit.color(297, 998) == left_foot
   visit.tab.press("enter")
   wait(3s)
-  expect visit.color(467, 1192) != right_hand and visit.color(297, 998) != left_foot
+  expect visit.color(438, 1186) != right_hand and visit.color(297, 998) != left_foot
+}
+
+// Whether a line across the letter's lower half meets ink that nothing has washed out.
+fn Visit.has_clear_letter(self, spot: Spot) -> Bool {
+  List.filled_by(21, i => i - 10).any(across => @color(spot.x() + across, spot.y() - 5) == ink)
+}
+
+test "during a draft the puppet recedes, and the ghost's four pegs are marked and can be read" {
+  set_time_limit(2m)
+  var visit = partway_up(each(Device.desktop, Device.phone))
+
+  // This is the puppet's jacket.
+  expect visit.color(418, 944) == "c23b34"
+  spell(visit.tab, "th")
+  wait(3s)
+  visit.middle = 12.25 * 84.0 + 70.0
+  expect visit.color(418, 944) != "c23b34"
+  held = [sketches.at(7, 13), sketches.at(8, 14), sketches.at(8, 12), sketches.at(10, 10)]
+  expect held.map(spot => visit.peg_color(spot)) == [left_hand, right_hand, left_foot, right_foot]
+
+  // The E is lit, the W has a ring and the I has neither. The puppet is on the last two.
+  for spot in held[..] + [sketches.at(9, 13), sketches.at(11, 11), sketches.at(8, 10)] {
+    expect visit.has_clear_letter(spot)
+  }
 }
 
 test "after a drag, a tap takes the peg that's now under it" {

@@ -36,10 +36,11 @@ pub fn paint_choice(brush: Brush, choice: Choice, color: Str, seconds: F64) {
   }
 }
 
-// A peg that the ghost has taken.
+// A peg that the ghost holds.
 pub fn paint_taken(brush: Brush, center: Point, letter: u8, color: Str) {
-  brush.disc(center, peg_radius + 10.0, "rgb(200 235 255 / 0.55)")
-  brush.disc(center, peg_radius + 2.0, color)
+  brush.disc(center, peg_radius + 11.0, ink)
+  brush.disc(center, peg_radius + 8.5, "#dff2ff")
+  brush.disc(center, peg_radius + 4.0, color)
   paint_letter(brush, center, letter)
 }
 

@@ -19,6 +19,9 @@ import ./room { paint_room }
 
 const confetti_seconds = 5.0
 
+// The puppet fades to this while there's a draft.
+const receded_opacity = 0.16
+
 // What the picture tells the player about the draft.
 pub data Cues { choices: List<Choice>, is_worried: Bool }
 
@@ -34,20 +37,23 @@ pub fn paint_picture(
   paint_workshop(brush, frame, wall, scene)
   paint_peg_shadows(brush, frame, wall.board)
   paint_pegs(brush, frame, wall.board)
-  for cord in scene.cords { brush.line(cord.points(), 2.4, "#efe6cf") }
-  paint_puppet(brush, figure, scene.head, mood_of(climb, scene, cues))
+  brush.faded(1.0 - (1.0 - receded_opacity) * scene.ghost_opacity, () => {
+    for cord in scene.cords { brush.line(cord.points(), 2.4, "#efe6cf") }
+    paint_puppet(brush, figure, scene.head, mood_of(climb, scene, cues))
+    paint_grips(brush, figure, wall.board)
+  })
 
-  // While the ghost is out, the letters behind the puppet show through it.
-  around = Frame { ..frame, top: figure.chest().y - 200.0, bottom: figure.chest().y + 200.0 }
-  brush.faded(0.85 * scene.ghost_opacity, () => paint_pegs(brush, around, wall.board))
-  paint_grips(brush, figure, wall.board)
+  // While the ghost is out, it and the puppet both go behind the letters.
   brush.faded(
     scene.ghost_opacity,
     () => paint_ghost(brush, scene.ghost, scene.ghost_head, cues.is_worried),
   )
+  if scene.ghost_opacity > 0.01 {
+    brush.faded(2.0 * scene.ghost_opacity, () => paint_pegs(brush, frame, wall.board))
+  }
 
   // The pegs that matter for the next letter go over everything, so that no limb hides them.
-  paint_ghost_holds(brush, climb)
+  if not climb.draft.is_empty() { paint_ghost_holds(brush, climb) }
   for choice in cues.choices {
     paint_choice(brush, choice, color_of(climb.ghost.next), scene.seconds)
   }
@@ -90,7 +96,7 @@ fn paint_grips(brush: Brush, figure: Figure, board: Board) {
 fn paint_ghost_holds(brush: Brush, climb: Climb) {
   for limb in Limb.all {
     spot = climb.ghost.holds.spot(limb)
-    if spot != climb.pose().holds.spot(limb) and climb.board.pegs.get(spot) is some(letter) {
+    if climb.board.pegs.get(spot) is some(letter) {
       paint_taken(brush, center_of(spot), letter, color_of(limb))
     }
   }
