@@ -6,6 +6,7 @@ import ./remarks
 import ./paint/brush { Brush }
 import ./paint/picture { Cues, paint_picture }
 import ./rules/pose { row_height }
+import ./rules/spools { previewed_spools }
 import ./scene/camera { Camera }
 import ./scene/point { center_of }
 import ./scene/performer { figures_of }
@@ -23,7 +24,13 @@ var size: (F64, F64)? = none
 
 live figures = figures_of(game.climb)
 live hanging = game.wall.spools.filter(spool => not game.taken.has(spool))
-live cues = Cues { choices: game.choices, is_worried: game.remark.tone == :bad }
+
+live cues = Cues {
+  choices: game.choices,
+  glowing: game.glowing,
+  previewed: previewed_spools(game.climb, game.wall.spools),
+  is_worried: game.remark.tone == :bad,
+}
 
 fn animate(canvas: HTMLCanvasElement) {
   brush = Brush { pen: canvas.get_context("2d") else return }

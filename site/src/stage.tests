@@ -8,6 +8,8 @@ with test_tabs
 
 const ink = "2b1a12"
 const plain = "a88054"
+const pine = "ecc48e"
+const white = "ffffff"
 const lit = "fff6dc"
 const left_hand = "ff8570"
 const right_hand = "ffc947"
@@ -56,6 +58,51 @@ test "the ghost marks the pegs of a word, and the puppet ends up on those same p
   expect holds.map(at => peg_color(tab, at.0, at.1))
     == [left_hand, right_hand, left_foot, right_foot]
   expect peg_color(tab, 8, 0) == plain
+}
+
+// The colors along a line on the first night's wall, which runs 32 units right from a point.
+fn colors_from(tab: BrowserTab, across: Int, up: Int) -> List<Text> {
+  box = tab.bounding_box(css("canvas"))
+  scale = box.height / 1326.0
+  List.filled_by(17, i => {
+    color_at(tab, box.width / 2.0 + F64(across + 2 * i - 288) * scale, F64(1186 - up) * scale)
+  })
+}
+
+// What's drawn under the E on row 8, where the right hand's spool hangs.
+fn high_spool(tab: BrowserTab) -> Text {
+  wait(500ms)
+  (middle, flange) = (colors_from(tab, 452, 626), colors_from(tab, 464, 612))
+  body = if flange.has(pine) { "spool" } else if middle.has(ink) { "outline" } else { "nothing" }
+  if body == "spool" { expect middle.has(right_hand) }
+  if middle.has(white) { "{body} with rays" } else { body }
+}
+
+test "a spool is drawn under its peg, glows, is previewed, and is put back by an undo" {
+  set_time_limit(2m)
+  tab = open_game()
+  tab.set_reduced_motion(true)
+  expect high_spool(tab) == "spool"
+  climb(tab, "wake")
+  expect high_spool(tab) == "spool with rays"
+  spell(tab, "little")
+  expect high_spool(tab) == "outline with rays"
+  tab.press("enter")
+  climb(tab, "puppet")
+  expect high_spool(tab) == "nothing"
+  for _ in 0..2 { tab.click("Undo word") }
+  expect high_spool(tab) == "spool with rays"
+}
+
+test "the puppet wears a spool on its forearm only if it has taken it" {
+  set_time_limit(2m)
+  (words, has_spool) = each(("wake little puppet", true), ("ripe tapir", false))
+  tab = open_game()
+  tab.set_reduced_motion(true)
+  climb(tab, words)
+  wait(500ms)
+  arm = [1018, 1021, 1024].flat_map(up => colors_from(tab, 24, up))
+  expect arm.has(left_hand) == has_spool and (has_spool or arm.has(pine))
 }
 
 test "a peg is lit only if it's the one that its letter would take, and leads to a word" {
@@ -299,11 +346,11 @@ test "the view glides after the puppet and then its ghost, whose own limbs are d
   wait(3s)
   visit.middle = 13.0 * 84.0 + 70.0
 
-  // These are the ghost's right forearm and left knee. Its right elbow is behind the L.
-  expect visit.color(438, 1186) == right_hand and visit.color(297, 998) == left_foot
+  // These are the ghost's right forearm and left thigh, clear of the pegs and of its spool.
+  expect visit.color(438, 1186) == right_hand and visit.color(333, 1023) == left_foot
   visit.tab.press("enter")
   wait(3s)
-  expect visit.color(438, 1186) != right_hand and visit.color(297, 998) != left_foot
+  expect visit.color(438, 1186) != right_hand and visit.color(333, 1023) != left_foot
 }
 
 // Whether a line across the letter's lower half meets ink that nothing has washed out.

@@ -76,7 +76,16 @@ pub fn Brush.glow(self, center: Point, radius: F64, rgb: Str, strength: F64) {
 
 // Centers capital letters on a point.
 pub fn Brush.write(self, text: Str, center: Point, size: F64, color: Str) {
-  @pen.font = "bold {size}px Rockwell, Georgia, 'DejaVu Serif', serif"
+  @write_in("Rockwell, Georgia, 'DejaVu Serif', serif", text, center, size, color)
+}
+
+// The same in a plainer face, which won't be taken for a peg's letter.
+pub fn Brush.label(self, text: Str, center: Point, size: F64, color: Str) {
+  @write_in("Arial, sans-serif", text, center, size, color)
+}
+
+fn Brush.write_in(self, face: Str, text: Str, center: Point, size: F64, color: Str) {
+  @pen.font = "bold {size}px {face}"
   @pen.text_align = :center
   @pen.fill_style = color
   @pen.fill_text(text.upper_ascii(), center.x, center.y + 0.35 * size)

@@ -19,8 +19,12 @@ pub fn paint_peg_shadows(brush: Brush, frame: Frame, board: Board) {
 pub fn paint_pegs(brush: Brush, frame: Frame, board: Board) {
   for spot, letter in board.pegs {
     center = center_of(spot)
-    if frame.is_near(center.y, 40.0) { paint_peg(brush, center, letter, wood, end_grain) }
+    if frame.is_near(center.y, 40.0) { paint_plain_peg(brush, center, letter) }
   }
+}
+
+pub fn paint_plain_peg(brush: Brush, center: Point, letter: u8) {
+  paint_peg(brush, center, letter, wood, end_grain)
 }
 
 // A peg in reach has a ring of the next limb's color. It's lit too if it leads to a suggested word.
@@ -31,7 +35,7 @@ pub fn paint_choice(brush: Brush, choice: Choice, color: Str, seconds: F64) {
     paint_peg(brush, center, choice.letter, "#fff6dc", color)
     brush.ring(center, peg_radius + 1.0, 4.5, color)
   } else {
-    paint_peg(brush, center, choice.letter, wood, end_grain)
+    paint_plain_peg(brush, center, choice.letter)
     brush.ring(center, peg_radius + 1.0, 2.5, color)
   }
 }

@@ -2,7 +2,8 @@
 import ../rules/advice { Choice }
 import ../rules/board { Board }
 import ../rules/climb { Climb }
-import ../rules/pose { Limb }
+import ../rules/pose { Limb, Pose }
+import ../rules/spools { Spool }
 import ../rules/wall { Wall }
 import ../scene/camera { Frame, bench_y }
 import ../scene/figure { Figure }
@@ -16,6 +17,7 @@ import ./ghost { paint_ghost }
 import ./pegs { paint_choice, paint_letter, paint_peg_shadows, paint_pegs, paint_taken }
 import ./puppet { Mood, color_of, paint_grip, paint_puppet }
 import ./room { paint_room }
+import ./thread { paint_hanging, paint_rays, paint_worn }
 
 const confetti_seconds = 5.0
 
@@ -23,7 +25,12 @@ const confetti_seconds = 5.0
 const receded_opacity = 0.16
 
 // What the picture tells the player about the draft.
-pub data Cues { choices: List<Choice>, is_worried: Bool }
+pub data Cues {
+  choices: List<Choice>,
+  glowing: List<Spool>,
+  previewed: List<Spool>,
+  is_worried: Bool,
+}
 
 pub fn paint_picture(
   brush: Brush,
@@ -40,17 +47,25 @@ pub fn paint_picture(
   brush.faded(1.0 - (1.0 - receded_opacity) * scene.ghost_opacity, () => {
     for cord in scene.cords { brush.line(cord.points(), 2.4, "#efe6cf") }
     paint_puppet(brush, figure, scene.head, mood_of(climb, scene, cues))
-    paint_grips(brush, figure, wall.board)
+    paint_spools_on(brush, figure, climb.pose(), scene.worn, wall.board)
   })
 
   // While the ghost is out, it and the puppet both go behind the letters.
-  brush.faded(
-    scene.ghost_opacity,
-    () => paint_ghost(brush, scene.ghost, scene.ghost_head, cues.is_worried),
-  )
   if scene.ghost_opacity > 0.01 {
+    brush.faded(scene.ghost_opacity, () => {
+      paint_ghost(brush, scene.ghost, scene.ghost_head, cues.is_worried)
+      paint_spools_on(brush, scene.ghost, climb.ghost, scene.worn + cues.previewed, wall.board)
+    })
+
     brush.faded(2.0 * scene.ghost_opacity, () => paint_pegs(brush, frame, wall.board))
   }
+
+  for spool in cues.glowing { paint_rays(brush, wall.board, spool, scene.seconds) }
+  for spool in wall.spools.filter(it => not scene.worn.has(it)) {
+    paint_hanging(brush, wall.board, spool, cues.previewed.has(spool))
+  }
+
+  brush.faded(1.0 - 2.0 * scene.ghost_opacity, () => paint_grips(brush, figure, wall.board))
 
   // The pegs that matter for the next letter go over everything, so that no limb hides them.
   if not climb.draft.is_empty() { paint_ghost_holds(brush, climb) }
@@ -90,6 +105,13 @@ fn paint_grips(brush: Brush, figure: Figure, board: Board) {
       peg = center_of(spot)
       if (peg - figure.end(limb)).length() < 8.0 { paint_letter(brush, peg, letter) }
     }
+  }
+}
+
+// Their places are picked for the `pose` that the figure is on its way to, so that they don't jump.
+fn paint_spools_on(brush: Brush, figure: Figure, pose: Pose, spools: [Spool], board: Board) {
+  for limb in spools.map(spool => spool.limb) {
+    paint_worn(brush, figure, limb, Figure.of(pose).spool_share(limb, board))
   }
 }
 

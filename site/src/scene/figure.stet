@@ -50,3 +50,15 @@ pub fn Figure.head_offset(self, board: Board) -> Point {
 
   upright_head + (best else Point {})
 }
+
+// Where a spool is worn, as a share of the way from the limb's hinge to its end. It keeps as clear
+// of the pegs as it can, since they may be drawn over it.
+pub fn Figure.spool_share(self, limb: Limb, board: Board) -> F64 {
+  near = board.pegs.keys().map(center_of).filter(peg => (peg - @hinge(limb)).length() < 140.0)
+  best = [0.45, 0.3, 0.15, 0.0].max_by(share => {
+    at = @hinge(limb).toward(@end(limb), share)
+    near.map(peg => (peg - at).length()).min() else 0.0
+  })
+
+  best else panic("there are shares to choose from")
+}

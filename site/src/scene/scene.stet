@@ -6,7 +6,7 @@ import ./camera { bench_y }
 import ./cord { Cord }
 import ./figure { Figure, upright_head }
 import ./performer { Performer, figures_of }
-import ./point { Point, easing }
+import ./point { Point, center_of, easing }
 
 // The camera looks this far above the chest.
 const look_ahead = 70.0
@@ -17,6 +17,8 @@ const long_enough = 100.0
 pub data Scene {
   performer: Performer,
   cords: List<Cord>,
+  // A spool that's been taken stays on the wall until the drawn limb gets to it.
+  worn: List<Spool>,
   head: Point = upright_head,
   ghost: Figure,
   ghost_head: Point = upright_head,
@@ -39,7 +41,7 @@ pub fn Scene.new(climb: Climb, taken: [Spool]) -> Scene {
   focus_y = if climb.moves.is_empty() { bench_y(climb.board) } else { puppet.chest().y }
   arrival = if climb.is_finished() { 1.0 } else { 0.0 }
   waking = if wakes_maker(climb, taken) { 1.0 } else { 0.0 }
-  Scene { performer, cords, ghost: puppet, focus_y, arrival, waking }
+  Scene { performer, cords, worn: taken, ghost: puppet, focus_y, arrival, waking }
 }
 
 pub fn Scene.has_arrived(self) -> Bool { @arrival > 0.5 }
@@ -58,11 +60,18 @@ pub fn Scene.advance(
   seconds: F64,
 ) -> Bool {
   has_landed = @performer.advance(figures, seconds)
-  is_home = climb.is_finished() and @performer.has_caught_up(figures)
+  (puppet, has_caught_up) = (@performer.figure(), @performer.has_caught_up(figures))
+  is_home = climb.is_finished() and has_caught_up
+  @worn = taken.filter(spool => {
+    has_caught_up
+      or @worn.has(spool)
+      or (puppet.end(spool.limb) - center_of(spool.spot)).length() < 1.0
+  })
+
   @seconds += seconds
   @seconds_home = if is_home { @seconds_home + seconds } else { 0.0 }
   @ease(climb, taken, is_home, seconds)
-  for i, knot in knots_of(@performer.figure()) {
+  for i, knot in knots_of(puppet) {
     @cords[i].swing(knot, 170.0 * (1.3 * @seconds + F64(i)).sin(), seconds)
   }
 

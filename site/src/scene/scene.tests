@@ -40,3 +40,18 @@ test "on every night, the puppet and its ghost come to rest on their pegs, going
     come_to_rest(edit scene, climb, has_reduced_motion)
   }
 }
+
+test "a spool goes on its limb as that lands on it, and back on the wall at an undo" {
+  wall = nights[0].wall()
+  (floor, climbed) = (Climb(wall.board), Climb.replay(wall.board, ["wake"]))
+  (figures, taken) = (figures_of(climbed), wall.spools[..2])
+  var scene = Scene(floor, []), counts = List<Int>()
+  for _ in 0..40 {
+    if scene.advance(climbed, taken, figures, 0.05) { counts.push(scene.worn.size) }
+  }
+
+  // W and K take them.
+  expect counts == [1, 1, 2, 2]
+  _ = scene.advance(floor, [], figures_of(floor), 0.05)
+  expect scene.worn.is_empty()
+}
