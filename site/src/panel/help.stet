@@ -21,6 +21,14 @@ pub view Help(on.close) {
       "in as few words as you can. Long words and high pegs climb fastest. Bring the feet along, "
       "or the hands will run out of reach."
     </p>
+    <p>
+      <strong>"Each limb has a spool to fetch. "</strong>
+      "It hangs under a peg, in that limb's color and with its initials, such as LF for left foot. "
+      "Land that limb on the peg, at any letter of a word, and climb the word to take it. "
+      "A spool glows with white rays while the lit pegs lead to a word that takes it. "
+      "That isn't a hint. "
+      "You can finish without any, but the maker wakes only for all four."
+    </p>
     <p class="muted">
       "Type, or tap the pegs. " <kbd>"Enter"</kbd> " climbs, " <kbd>"Backspace"</kbd>
       " deletes a letter, and "
