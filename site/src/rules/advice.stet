@@ -175,6 +175,12 @@ pub fn plan_hint(wall: Wall, climb: Climb, moves: [Move], last: [Text]) -> List<
 
 // A whole climb whose next word takes a glowing spool. It's the `known` one if that will do.
 fn plan_for_spool(climb: Climb, moves: [Move], spools: [Spool], known: [Text]) -> List<Text>? {
+  claim if result is some(plan) {
+    may_suggest(plan, climb)
+      and plan[climb.moves.size].starts_with(climb.draft)
+      and any spool in spools { would_take(climb, plan[climb.moves.size], spool) }
+  }
+
   glowing = glowing_spools(climb, moves, spools)
   if glowing.is_empty() { return none }
   if may_suggest(known, climb) and fetches(climb, known[climb.moves.size], glowing) { return known }

@@ -21,7 +21,12 @@ pub fn landings_of(board: Board, start: Pose, letters: [u8]) -> List<Landing> {
   }
 
   var landings = List<Landing>(), pose: Pose? = start
-  for letter in letters {
+  for at, letter in letters {
+    invariant pose == leads_to(board, start, letters[..at])
+    invariant every landing: Landing {
+      landings.has(landing) == makes_landing(board, start, letters[..at], landing)
+    }
+
     before = pose else continue
     pose = board.step(before, letter)
     if pose is some(after) {

@@ -2,6 +2,7 @@
 import ./climb { Climb }
 import ./landings { Landing, has_landed, landings_of, landings_so_far, makes_landing }
 import ./pose { Limb, Pose, Spot }
+import ./search { Move }
 
 // A spool is known by the landing that takes it: its own limb, on its own peg.
 pub type Spool = Landing
@@ -71,6 +72,16 @@ pub fn previewed_spools(climb: Climb, spools: [Spool]) -> List<Spool> {
   (made, ahead) =
     (landings_so_far(climb), landings_of(climb.board, climb.pose(), climb.draft.bytes))
   spools.filter(spool => not made.has(spool) and ahead.has(spool))
+}
+
+// Climbing a word takes just what its ghost previewed, and so undoing it puts back just those.
+pub proof fn a_word_takes_what_it_previewed(before: Climb, after: Climb, spools: [Spool]) {
+  require identical(before.board, after.board)
+  require after.moves == before.moves + [Move { word: before.draft, pose: before.ghost }]
+  claim every spool in spools {
+    taken_spools(after, spools).has(spool)
+      == (taken_spools(before, spools).has(spool) or previewed_spools(before, spools).has(spool))
+  }
 }
 
 pub fn wakes_maker(climb: Climb, taken: [Spool]) -> Bool {

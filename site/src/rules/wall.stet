@@ -5,7 +5,7 @@ import ./dictionary { is_unsuggested, is_word }
 import ./landings { has_landed, landings_so_far }
 import ./pose { Pose }
 import ./props { Prop }
-import ./spools { Spool, hang_spools, is_full_set }
+import ./spools { Spool, hang_spools, is_full_set, spool_count, taken_spools }
 
 // Where some built-in words lead from the floor, a step for each letter. It makes no use of Climb.
 spec fn end_of(board: Board, words: [Text]) -> Pose? {
@@ -75,4 +75,11 @@ pub fn Wall.par(self) -> Int {
   claim result >= @verse.size
 
   max(@verse.size, (3 * Int(@board.top_row)).ceil_div(8))
+}
+
+// No wall asks a player to choose between its spools and its par.
+pub proof fn all_spools_come_home_within_par(wall: Wall) {
+  spec climb = Climb.replay(wall.board, wall.verse)
+  claim climb.is_finished() and climb.moves.size <= wall.par()
+  claim taken_spools(climb, wall.spools).size == spool_count
 }
