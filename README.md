@@ -15,7 +15,8 @@ It's written in Stet, whose pages are experimental. It has been tried only in Ch
 
 Type a letter, or tap its peg or its key. Each letter moves the next limb of a ghost: left hand,
 right hand, left foot, right foot, and on round into the next word. The pegs that you can take have
-a ring, and those that lead to a suggested word are lit. **Enter** climbs the word, **Backspace**
+a ring, and those that lead to a suggested word are lit. While you spell, the puppet fades, and the
+ghost's four pegs are marked in their limbs' colors. **Enter** climbs the word, **Backspace**
 deletes a letter, and **Esc** clears them all. To look along a tall wall, drag it, scroll it, or
 press **↑** and **↓**.
 
@@ -42,7 +43,8 @@ while it has a word or a star saved.
 Every wall has four spools of thread, one for each limb. A limb takes its own by landing on that peg
 at any letter of a climbed word, and wears it from then on. Other limbs can use the peg, and take
 nothing. The ghost previews a taking, and undoing the word puts the spool back. Spools never change
-where a letter goes, or which pegs are lit.
+where a letter goes, or which pegs are lit. Each hangs just under its peg, in its limb's color and
+with its initials, such as LF for the left foot.
 
 They hang on the verse's route, so all four can be brought home within par. The left foot's is hung
 first, nearest one fifth of the top row's number, then the left hand's at two fifths, the right
@@ -50,8 +52,9 @@ foot's at three and the right hand's at four. Each goes on a peg that the verse 
 and the earliest wins a tie. None hangs on a starting peg, or with another.
 
 A spool *glows* while a playable, suggested word would take it, and that word is the draft or begins
-with it. That isn't a hint. Hint spells the verse while the words and the draft follow it. Otherwise
-it heads for a word that takes a glowing spool, if it finds a way to the top with one.
+with it. The glow is a white star behind the spool, and isn't a hint. Hint spells the verse while
+the words and the draft follow it. Otherwise it heads for a word that takes a glowing spool, if it
+finds a way to the top with one.
 
 No spool is needed to finish, or for a star, but the maker wakes only for all four. The list of
 walls shows the most that one finish has brought home, which needn't be the finish with the best
@@ -80,8 +83,13 @@ there would leave all four limbs within their lengths. So a limb can't stay wher
 | Every wall with a word or a star saved is among those offered. | Drawing that list, its order, and that today's wall changes at midnight. |
 | Every wall's verse is made of built-in words that lead from the floor to the top, within par. That holds because the verse is replayed and checked each time a wall is made. | That making a wall succeeds, for those nights and days, and that there are pegs under the first pose. |
 | The plan that hints follow goes on from your words to the top. None of its new words is unsuggested. Both are checked on every call. Given the verse, there's a plan anywhere along it, including the floor. | That the page gives it the verse, and that a plan is found elsewhere. The search is limited, and says so if it gives up. |
+| Hint's plan is the verse while the words and the draft follow it. Otherwise it's the plan above, or one whose next word goes on from the draft and takes a spool, which is checked on every call. | That it does head for a glowing spool when there's a way up with one, and that hints alone lead home. |
 | A hint keeps the letters that agree with its word, and adds the next. | That its word is the plan's next. |
 | Counting a press of Hint leaves a count that misses "No hints". It adds one, unless the draft is unchanged and the count is already above 0, or the count can go no higher. Only Hint asks for a plan. | That every press is counted, saved and shared between tabs, that only starting over clears the count, and that a count of 0 earns the star. |
+| Every wall has a spool for each limb, on four different pegs, none of them a starting peg. Its verse takes all four, and reaches the top within par. | Which of the verse's pegs each hangs on, compared with a plain model for the nights and a year of days. |
+| A spool is taken exactly when a letter of a climbed word has sent its limb to its peg. Climbing a word takes just those that the ghost previewed, so undoing it puts back just those. | That the score, the remark, the picture and the ending show them, after a reload and in another tab too. That the maker wakes only for all four. |
+| Below the top, a spool glows exactly when one of the given words that isn't unsuggested, and is the draft or begins with it, would take it. At the top, none does. | That the page gives it the search's words, draws the glow and tells a screen reader. |
+| Recording a count of spools keeps the greater of it and that wall's record, and changes no other wall's. | That it's recorded just when a climb is finished, or a finished one is opened, and that older saves open. |
 | Recording a finish never lowers the stars of any wall. It keeps the old result or the new, and changes nothing else. | Counting the stars, breaking a tie, and saving them. |
 
 Nothing about the views or the painting is proved, and no test listens to the sound. The proofs are
@@ -97,13 +105,15 @@ about calls that return, so they don't rule out a panic.
   it took stay counted.
 - The unsuggested words were picked by hand, and some may be missing.
 - On a phone, a peg in reach is now and then off the screen. Its key still works.
+- A glow looks one word ahead, so the word that takes the spool may lead into a trap.
 - A browser that's killed can lose its last minute of saves.
 
 ## How far a hint searches
 
 The search tries the highest poses first, and gives up after 2,000. These figures are for an empty
-draft. With a draft that leads nowhere, a hint searches twice. Times are from headless Chromium,
-and a phone will be slower.
+draft, and leave out spools. With a draft that leads nowhere, a hint searches twice, and a glowing
+spool with no way up costs one search more. Times are from headless Chromium, and a phone will be
+slower.
 
 | From | Poses tried | Slowest timed | Gave up with a way to go |
 |-|-|-|-|
@@ -113,14 +123,16 @@ and a phone will be slower.
 
 The second row, and the first's poses and time, were measured once by a copy of the search, with a
 shorter list of unsuggested words. rules/advice.tests keeps their hardest poses.
-slow/hint_survey.stet repeats the third, so run it after changing the search or that list. About one
-pose in 7,000 on the nights is a trap, with words to spell and no way up.
+slow/hint_survey.stet repeats the third, so run it after changing the search or that list. It also
+looks for a hint that passes over a spool with a way up, and found none. About one pose in 7,000 on
+the nights is a trap, with words to spell and no way up.
 
 ## The code
 
 In site/src:
 
 - rules/ has the game, with its claims and no page. Begin at pose.stet, board.stet and climb.stet.
+  spools.stet works out the spools from a climb's words, so only each wall's record of them is saved.
 - game.stet has the state, and remarks.stet what the page says about it.
 - scene/ moves the picture, paint/ draws it, and stage.stet is the canvas.
 - panel/ has the controls.
