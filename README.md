@@ -38,6 +38,22 @@ are on the same wall share one climb. If a tab has slept through a change to it,
 brings it up to date: there's no answer, and nothing is counted. A daily wall stays in the list
 while it has a word or a star saved.
 
+### Redo
+
+**Redo** takes back the latest Undo word or Start over, and further presses take back the earlier
+ones, newest first. It climbs an undone word again, or brings back a dropped climb all at once. It
+clears the draft, and the result is saved like any other. With nothing to redo, it's disabled.
+
+A dropped climb comes back with its count of hints, added to any that have been counted since. So
+Redo never lowers the count, and can't win back "No hints". A Start over that cleared only a count
+is taken back like any other.
+
+Climbing a word leaves nothing to redo. Typing, deleting, a refused word and Hint don't affect it.
+What can be redone belongs to the tab, and is forgotten at a reload or on going to another wall.
+It's also forgotten when another tab changes this wall's words or starts over, since it no longer
+follows on from the climb. If a tab has slept through a change to the climb, its Redo only brings it
+up to date, and leaves nothing to redo.
+
 ### Spools
 
 Every wall has four spools of thread, one for each limb. A limb takes its own by landing on that peg
