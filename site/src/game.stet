@@ -8,6 +8,7 @@ import ./rules/levels { Level, nights }
 import ./rules/pose { Spot }
 import ./rules/progress { Attempt, Best, Hauls, Progress }
 import ./rules/search { playable_moves }
+import ./rules/setbacks { Setbacks }
 import ./rules/spools { taken_spools }
 import ./rules/stars { Result, count_hint }
 import ./sound
@@ -30,6 +31,10 @@ tested claim @climb.board == @wall.board
 
 // The climb that hints have been following.
 var plan = @wall.verse
+
+// What Redo can take back. It's this tab's own, and isn't saved.
+var setbacks = Setbacks()
+pub live can_redo = not @setbacks.dropped.is_empty()
 
 // The answer to the player's last action, if it needed one.
 var reply: Remark? = none
@@ -75,6 +80,7 @@ fn resume(attempt: Attempt) {
 fn resume_saved() {
   @seen = @records.attempt(@level.id)
   resume(@seen)
+  @setbacks = Setbacks()
   record_haul()
 }
 
@@ -90,6 +96,8 @@ task record_first_haul { record_haul() }
 fn catch_up() {
   newest = @records.attempts.get(@level.id) else return
   if newest.words == @seen.words {
+    // Only starting over lowers the count. Redo mustn't bring hinted words into that new climb.
+    if newest.hints < @seen.hints { @setbacks = Setbacks() }
     @seen = newest
     @hints = newest.hints
   } else {
@@ -97,9 +105,10 @@ fn catch_up() {
   }
 }
 
+fn current_attempt() -> Attempt { Attempt { words: @climb.words(), hints: @hints } }
+
 fn save() {
-  (id, expected) = (@level.id, @seen)
-  attempt = Attempt { words: @climb.words(), hints: @hints }
+  (id, attempt, expected) = (@level.id, current_attempt(), @seen)
   best = Best { stars: @result.stars(), words: @result.words }
   is_finished = @climb.is_finished()
   is_saved = @saved.change(it => {
@@ -164,17 +173,25 @@ pub fn play() {
   }
 
   @reply = none
+  @setbacks = Setbacks()
   save()
 }
 
 pub fn take_back() {
   @reply = none
+  @setbacks.note_undo(current_attempt())
   @climb.take_back()
   save()
 }
 
 pub fn start_over() {
+  @setbacks.note_start_over(current_attempt())
   resume(Attempt {})
+  save()
+}
+
+pub fn redo() {
+  resume(@setbacks.redo(current_attempt()) else return)
   save()
 }
 

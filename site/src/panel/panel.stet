@@ -58,6 +58,9 @@ view Tools() {
     <button class="ghost" disabled={@is_at_start} on.click={game.take_back()}>
       <Icon name={icons.undo_2}/>"Undo word"
     </button>
+    <button class="ghost" disabled={not game.can_redo} on.click={game.redo()}>
+      <Icon name={icons.redo_2}/>"Redo"
+    </button>
     <button
       class="ghost"
       disabled={@is_at_start and game.result.hints == 0}

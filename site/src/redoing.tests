@@ -1,0 +1,189 @@
+// Redo, as the page shows it. The first night's wall is drawn in app.tests.
+import test_tabs { BrowserTab, css }
+import ./playing { choose_wall, climb, draft, hints, open_game, remark, score, spell, spools }
+
+with test_tabs
+
+fn listed(tab: BrowserTab) -> Text { tab.texts(css(".climbed li")).join(" ") }
+
+fn drop_climb(tab: BrowserTab) {
+  tab.click("Start over")
+  tab.click("Drop")
+}
+
+test "undone words are climbed again, a press for each" {
+  set_time_limit(2m)
+  tab = open_game()
+  expect tab.is_disabled("Redo")
+  climb(tab, "wake little")
+  expect tab.is_disabled("Redo")
+  for _ in 0..2 { tab.click("Undo word") }
+  tab.click("Redo")
+  expect listed(tab) == "wake" and score(tab) == "5 1 4" and spools(tab) == "2 of 4"
+  tab.click("Redo")
+  expect listed(tab) == "wake little" and score(tab) == "1 2 4" and spools(tab) == "4 of 4"
+  expect tab.texts(css(".slots [aria-current] small")) == ["left foot"] and tab.is_disabled("Redo")
+}
+
+test "a dropped climb comes back in one press, and then the word undone before it" {
+  set_time_limit(2m)
+  tab = open_game()
+  playing.return_to(tab, "night-7", [])
+  climb(tab, "she fell asleep with")
+  tab.click("Undo word")
+  drop_climb(tab)
+  tab.click("Redo")
+  expect listed(tab) == "she fell asleep" and score(tab) == "27 3 15" and spools(tab) == "1 of 4"
+  tab.click("Redo")
+  expect listed(tab) == "she fell asleep with" and score(tab) == "25 4 15"
+  expect tab.is_disabled("Redo")
+  tab.reload()
+  expect listed(tab) == "she fell asleep with"
+}
+
+test "Redo outlasts typing, deleting, a refused word and a declined Start over, and clears a draft" {
+  set_time_limit(2m)
+  tab = open_game()
+  climb(tab, "wake little puppet")
+  tab.click("Undo word")
+  tab.click("Start over")
+  tab.click("Keep climbing")
+  tab.click("Undo word")
+  spell(tab, "l")
+  tab.press("escape")
+  spell(tab, "l")
+  tab.press("backspace")
+  climb(tab, "di")
+  expect remark(tab) == "A word needs at least 3 letters." and draft(tab) == "DI"
+  tab.click("Redo")
+  expect listed(tab) == "wake little" and draft(tab) == ""
+  expect remark(tab) == "Pick a lit letter for the left foot."
+  tab.click("Redo")
+  expect listed(tab) == "wake little puppet" and tab.is_disabled("Redo")
+}
+
+test "climbing a word leaves nothing to redo" {
+  set_time_limit(2m)
+  tab = open_game()
+  climb(tab, "wake little")
+  tab.click("Undo word")
+  spell(tab, "doe")
+  if each(true, false) { tab.press("enter") } else { tab.click("Climb") }
+  expect tab.is_disabled("Redo")
+  tab.click("Undo word")
+  tab.click("Redo")
+  expect listed(tab) == "wake doe" and tab.is_disabled("Redo")
+}
+
+test "a Redo that brings the puppet home shows the ending" {
+  set_time_limit(2m)
+  tab = open_game()
+  climb(tab, "wake little puppet")
+  for drops_all in [true, false] {
+    if drops_all { drop_climb(tab) } else { tab.click("Undo word") }
+    expect not tab.is_visible("Home in 3 words")
+    tab.click("Redo")
+    expect tab.is_visible("Home in 3 words") and tab.count(css(".earned")) == 3
+    expect tab.texts(css(".haul")) == ["4 of 4 spools · The maker wakes: “Welcome home!”"]
+  }
+}
+
+test "what can be redone is forgotten at a reload and on another wall, but not on the same one" {
+  set_time_limit(2m)
+  tab = open_game()
+  climb(tab, "wake")
+  tab.click("Undo word")
+  tab.reload()
+  expect tab.is_disabled("Redo")
+  climb(tab, "wake")
+  tab.click("Undo word")
+  choose_wall(tab, "The Floor")
+  expect not tab.is_disabled("Redo")
+  for title in ["The Paint Shelf", "The Floor"] {
+    choose_wall(tab, title)
+    expect tab.is_disabled("Redo")
+  }
+}
+
+test "only the tab that undid a word can redo it, and both show the result" {
+  set_time_limit(2m)
+  (first, second) = (open_game(), open_game())
+  climb(first, "wake little")
+  first.click("Undo word")
+  expect second.is_disabled("Redo")
+  first.click("Redo")
+  for tab in [first, second] {
+    expect listed(tab) == "wake little" and spools(tab) == "4 of 4"
+  }
+}
+
+test "a hinted climb comes back with its hints, and still misses the star" {
+  set_time_limit(2m)
+  tab = open_game()
+  for _ in 0..2 { tab.click("Hint") }
+  climb(tab, "ke little puppet")
+  drop_climb(tab)
+  expect hints(tab) == "0"
+  tab.click("Redo")
+  expect hints(tab) == "2" and tab.texts(css(".stars li:not(.earned) span")) == ["No hints"]
+  tab.click(css(".wall-name"))
+  expect tab.texts(css(".record"))[0] == "★★☆ 3 words"
+}
+
+test "Redo keeps the hints that have been counted since, in any tab" {
+  set_time_limit(2m)
+  (first, second) = (open_game(), open_game())
+  climb(first, "wake")
+  first.click("Undo word")
+  first.click("Hint")
+  first.click("Start over")
+  for _ in 0..2 { second.click("Hint") }
+  first.click("Redo")
+  expect listed(first) == "" and hints(first) == "3"
+  first.click("Redo")
+  for tab in [first, second] { expect listed(tab) == "wake" and hints(tab) == "3" }
+}
+
+test "there's nothing to redo once another tab has changed the words" {
+  set_time_limit(2m)
+  (first, second) = (open_game(), open_game())
+  climb(first, "wake little")
+  first.click("Undo word")
+  if each(true, false) { climb(second, "doe") } else { second.click("Undo word") }
+  expect first.is_disabled("Redo")
+}
+
+test "hinted words can't be redone once another tab has cleared their count" {
+  set_time_limit(2m)
+  (first, second) = (open_game(), open_game())
+  first.click("Hint")
+  climb(first, "ake")
+  first.click("Undo word")
+  second.click("Start over")
+  expect hints(first) == "0" and first.is_disabled("Redo")
+}
+
+test "a climb on another wall, in another tab, leaves Redo alone" {
+  set_time_limit(2m)
+  (first, second) = (open_game(), open_game())
+  climb(first, "wake")
+  first.click("Undo word")
+  choose_wall(second, "The Paint Shelf")
+  climb(second, "your")
+  first.click("Redo")
+  expect listed(first) == "wake" and listed(second) == "your"
+}
+
+test "a tab that slept through another's save can't erase it by Redo, or redo a refused press" {
+  set_time_limit(2m)
+  tab = open_game()
+  climb(tab, "ace hid")
+  tab.click("Undo word")
+  newer = `{"attempts":{"night-1":{"words":["wake","little"],"hints":2}}}`
+  tab.store(:local, "progress", newer, is_heard: false)
+  tab.click(each("Redo", "Undo word", "Start over"))
+  expect remark(tab) == "This climb has changed in another tab. Carry on from here."
+  expect listed(tab) == "wake little" and hints(tab) == "2" and tab.is_disabled("Redo")
+  tab.reload()
+  expect listed(tab) == "wake little" and hints(tab) == "2"
+}
