@@ -187,3 +187,24 @@ test "a tab that slept through another's save can't erase it by Redo, or redo a 
   tab.reload()
   expect listed(tab) == "wake little" and hints(tab) == "2"
 }
+
+test "on a phone, the four buttons are whole and in order on one line, at the ending too" {
+  set_time_limit(2m)
+  tab = open_game()
+  for words in ["wake", "little puppet"] {
+    climb(tab, words)
+    for width in [360, 320] {
+      tab.resize(width, 640)
+      var left = 0.0
+      for label in ["Hint", "Undo word", "Redo", "Start over"] {
+        box = tab.bounding_box(label)
+        expect box.y == tab.bounding_box("Hint").y and box.height == 36.0
+        expect box.x >= left and box.x + box.width <= F64(width) and box.y + box.height <= 640.0
+        expect not tab.overflows_horizontally(label)
+        left = box.x + box.width
+      }
+    }
+  }
+
+  expect tab.is_visible("Home in 3 words")
+}

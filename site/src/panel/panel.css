@@ -39,6 +39,7 @@
   .score { padding: 0.2rem 0 }
   .score dt { font-size: 0.7rem; line-height: 1.1 }
   .score dd { font-size: 1rem; line-height: 1.1 }
-  .tools button { min-height: 2.25rem; padding-inline: 0.5rem }
+  .tools { gap: 0 }
+  .tools button { flex: auto; max-width: 7.5rem; min-height: 2.25rem; padding-inline: 0.25rem }
   .story, .climbed { display: none }
 }
