@@ -1,6 +1,7 @@
 // Redo, as the page shows it. The first night's wall is drawn in app.tests.
-import test_tabs { BrowserTab, css }
+import test_tabs { BrowserTab, css, open_blank_tab }
 import ./playing { choose_wall, climb, draft, hints, open_game, remark, score, spell, spools }
+import ./rules/levels { nights }
 
 with test_tabs
 
@@ -188,23 +189,33 @@ test "a tab that slept through another's save can't erase it by Redo, or redo a 
   expect listed(tab) == "wake little" and hints(tab) == "2"
 }
 
+// A touch screen gets larger text, and the last night's verse makes the tallest ending.
 test "on a phone, the four buttons are whole and in order on one line, at the ending too" {
   set_time_limit(2m)
-  tab = open_game()
-  for words in ["wake", "little puppet"] {
-    climb(tab, words)
-    for width in [360, 320] {
-      tab.resize(width, 640)
-      var left = 0.0
-      for label in ["Hint", "Undo word", "Redo", "Start over"] {
-        box = tab.bounding_box(label)
-        expect box.y == tab.bounding_box("Hint").y and box.height == 36.0
-        expect box.x >= left and box.x + box.width <= F64(width) and box.y + box.height <= 640.0
-        expect not tab.overflows_horizontally(label)
-        left = box.x + box.width
+  tab = open_blank_tab()
+  if each(true, false) { tab.add_touch_screen() }
+  tab.set_frame_rate(4)
+  tab.visit("/")
+  for (night, height_at_320) in [(nights[0], 640), (nights[6], 700)] {
+    for words in [night.wall().verse[..1], night.wall().verse[..]] {
+      playing.return_to(tab, night.id, words)
+      for (width, height) in [(360, 640), (320, height_at_320)] {
+        tab.resize(width, height)
+        expect_buttons_within(tab, F64(width), F64(height))
       }
     }
-  }
 
-  expect tab.is_visible("Home in 3 words")
+    expect tab.is_visible("Copy result")
+  }
+}
+
+fn expect_buttons_within(tab: BrowserTab, width: F64, height: F64) {
+  var left = 0.0
+  for label in ["Hint", "Undo word", "Redo", "Start over"] {
+    box = tab.bounding_box(label)
+    expect box.y == tab.bounding_box("Hint").y and box.height == 36.0
+    expect box.x >= left and box.x + box.width <= width and box.y + box.height <= height
+    expect not tab.overflows_horizontally(label)
+    left = box.x + box.width
+  }
 }

@@ -20,3 +20,9 @@ h2 { margin: 0; font-size: 1.5rem }
 .verse q { display: block; font: italic 1.15rem/1.35 var(--font-heading); color: var(--cream); text-wrap: balance }
 
 .onward { display: flex; justify-content: center; gap: 0.5rem }
+
+/* A touch screen's larger text would push the buttons below the ending off a small phone. */
+@media (max-width: 50rem), (max-height: 34rem) {
+  .ending { font-size: 0.875rem }
+  .verse q { font-size: 1rem }
+}

@@ -40,6 +40,6 @@
   .score dt { font-size: 0.7rem; line-height: 1.1 }
   .score dd { font-size: 1rem; line-height: 1.1 }
   .tools { gap: 0 }
-  .tools button { flex: auto; max-width: 7.5rem; min-height: 2.25rem; padding-inline: 0.25rem }
+  .tools button { flex: auto; max-width: 7.5rem; min-height: 2.25rem; padding-inline: 0.25rem; font-size: 0.875rem }
   .story, .climbed { display: none }
 }
