@@ -217,6 +217,7 @@ test "the help opens and closes, and typing carries on afterward" {
   tab.click("Help")
   expect tab.is_visible("Only a word makes the puppet climb.")
   expect tab.is_visible("Each limb has a spool to fetch.")
+  expect tab.is_visible("Redo takes back Undo word or Start over,")
   tab.click("Got it")
   climb(tab, "ke")
   expect score(tab) == "5 1 4"

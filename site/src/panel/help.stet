@@ -29,6 +29,10 @@ pub view Help(on.close) {
       "That isn't a hint. "
       "You can finish without any, but the maker wakes only for all four."
     </p>
+    <p>
+      <strong>"Redo takes back Undo word or Start over, "</strong>
+      "newest first, until you climb another word. A dropped climb brings back its hint count."
+    </p>
     <p class="muted">
       "Type, or tap the pegs. " <kbd>"Enter"</kbd> " climbs, " <kbd>"Backspace"</kbd>
       " deletes a letter, and "
