@@ -210,7 +210,7 @@ test "a hint that sees no way up is counted in another tab too, and only once" {
   expect playing.hints(first) == "1" and playing.hints(second) == "1"
 }
 
-type Step = hint | confirm | climb_on | undo | start_over | reload | change_tab
+type Step = hint | confirm | climb_on | undo | start_over | redo | reload | change_tab
 
 // A run takes seconds in Chromium, so there are only a few. Each has every kind of step twice.
 fn shuffled_steps(seed: Int) -> List<Step> {
@@ -221,11 +221,17 @@ fn shuffled_steps(seed: Int) -> List<Step> {
 
 test "whatever is done in two tabs, the star says whether Hint was pressed" {
   set_time_limit(4m)
-  steps = shuffled_steps(each(1..=4))
+
+  // Few shuffles have anything to redo when they come to it, so the last four were picked for that.
+  steps = shuffled_steps(each(1, 2, 3, 4, 54, 74, 143, 211))
   (verse, tabs) = (["wake", "little", "puppet"], [open_game(), open_game()])
   var turn = 0, climbed = 0, was_pressed = false
+
+  // For each tab, how things stood before each press that Redo can take back.
+  var earlier = List.filled(2, List<(Int, Bool)>())
   for step in steps {
     tab = tabs[turn]
+    before = (climbed, was_pressed)
     match step {
       :hint | :confirm => {
         if step == :confirm { respell(tab, verse[climbed]) }
@@ -236,22 +242,38 @@ test "whatever is done in two tabs, the star says whether Hint was pressed" {
         respell(tab, verse[climbed])
         tab.press("enter")
         climbed += 1
+        earlier[turn].clear()
       }
       :undo => if climbed > 0 {
         tab.click("Undo word")
         climbed -= 1
+        earlier[turn].push(before)
       }
       :start_over => if climbed > 0 or was_pressed {
         tab.click("Start over")
         if climbed > 1 { tab.click("Drop") }
         climbed = 0
         was_pressed = false
+        earlier[turn].push(before)
       }
-      :reload => tab.reload()
+      :redo => if earlier[turn].pop() is some((words, had_hint)) {
+        tab.click("Redo")
+        climbed = words
+        was_pressed = was_pressed or had_hint
+      }
+      :reload => {
+        tab.reload()
+        earlier[turn].clear()
+      }
       :change_tab => turn = 1 - turn
     }
 
-    for tab_shown in tabs { expect (playing.hints(tab_shown) != "0") == was_pressed }
+    if climbed != before.0 or (before.1 and not was_pressed) { earlier[1 - turn].clear() }
+    for i, tab_shown in tabs {
+      expect (playing.hints(tab_shown) != "0") == was_pressed
+      expect tab_shown.texts(css(".climbed li")).join(" ") == verse[..climbed].join(" ")
+      expect tab_shown.is_disabled("Redo") == earlier[i].is_empty()
+    }
   }
 
   tabs[turn].press("escape")
