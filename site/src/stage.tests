@@ -92,6 +92,8 @@ test "a spool is drawn under its peg, glows, is previewed, and is put back by an
   expect high_spool(tab) == "nothing"
   for _ in 0..2 { tab.click("Undo word") }
   expect high_spool(tab) == "spool with rays"
+  for _ in 0..2 { tab.click("Redo") }
+  expect high_spool(tab) == "nothing"
 }
 
 test "the puppet wears a spool on its forearm only if it has taken it" {
