@@ -91,6 +91,7 @@ there would leave all four limbs within their lengths. So a limb can't stay wher
 | A letter in reach is added to the draft, up to eight. Deleting takes off just the last, and the ghost is always where the draft leads. | That the keys and buttons do those things. |
 | A word is accepted exactly when it's in the list, and ends at the top or where another can be spelled. Otherwise the right reason is given, and the climb stays as it was. | Reading the list from its file, and the wording of a refusal. The list's order is checked as the page is built. |
 | Climbing records the draft, empties it, and puts the puppet where its ghost was. Undo drops the last word and the draft. Neither changes the board or an earlier word. | That the board being climbed is the one that's drawn. |
+| Redo after Undo word or Start over gives the words from before, and leaves the earlier presses to be taken back in turn. Replaying those words gives the same pose and spools. Redo drops no word, and its count of hints is at least the current one and the dropped one. | That the buttons note each press, and replay and save what Redo gives. When there stops being anything to redo. That the four buttons fit on a phone. |
 | The climb is over at the first word that ends with either hand on the top row. | The ending. |
 | The search finds just the words that can be played. Every letter in reach is offered, and is lit exactly when one of the given words that isn't unsuggested goes on with it. | That the page gives the search's words to the lighting, draws the result and tells a screen reader. Reading the unsuggested words from their file. |
 | Below the top, a draft that begins a playable, suggested word either is one or has a lit letter to follow it. The remark "Pick a lit letter" comes only when one is lit. | The other remarks, which are compared with a plain model for every draft from five poses. That the first night's welcome has lit pegs to point to. |
@@ -149,13 +150,15 @@ In site/src:
 
 - rules/ has the game, with its claims and no page. Begin at pose.stet, board.stet and climb.stet.
   spools.stet works out the spools from a climb's words, so only each wall's record of them is saved.
+  setbacks.stet keeps what Undo word and Start over have dropped, for Redo.
 - game.stet has the state, and remarks.stet what the page says about it.
 - scene/ moves the picture, paint/ draws it, and stage.stet is the canvas.
 - panel/ has the controls.
 
 The dialogs, toasts, tooltips, icons, gestures and look are Stet's. Two parts that might have fitted
 were left. widgets/shortcuts is for commands, and nearly every key here is a letter being typed.
-extra/undo keeps copies of a value, but a climb is already the list of its own moves.
+extra/undo keeps copies of a value, but a climb is already the list of its own moves. Redo doesn't
+use it either, since an old copy would lose the hints counted since, and it keeps only so many steps.
 
 rules/words.txt has about 40,000 words of three to eight letters. They're the lowercase American
 words of Vim's English spelling list, with a few common spellings added. Abbreviations, slurs and
