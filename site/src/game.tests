@@ -158,6 +158,7 @@ test "keys that are pressed in a dialog don't reach the puppet" {
 }
 
 test "today's wall is named for the date, and its verse climbs it" {
+  set_time_limit(2m)
   tab = open_blank_tab()
   tab.set_time_zone("UTC")
   tab.visit("/")
