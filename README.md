@@ -79,38 +79,63 @@ or opened.
 
 ## The rules that it keeps
 
+The proofs cover the rules, and not the page around them. So for every row below, it's only tested
+that the keys, taps and buttons use the right rule, on the wall that's shown and with the words that
+can be played there. It's also only tested that the answer is drawn, read out, saved and shown in
+other tabs, and that the two word lists are read correctly. No test listens to the sound, and the
+proofs don't rule out a crash.
+
+The *draft* is the word that you're spelling, and a word is *playable* if it would be accepted next.
 The chest hangs at the middle of the four holds. A peg is *in reach* if no limb is on it, and moving
 there would leave all four limbs within their lengths. So a limb can't stay where it is.
 
+### Moving and climbing
+
 | Proved | Only tested |
 |-|-|
-| No two limbs share a peg, in any pose of the puppet or its ghost. | That the picture puts them on those pegs, and that a tap takes the peg under it. The figures are checked on every night, and pixels and taps on four walls, scrolled, dragged and on a simulated phone. |
-| In no pose is a limb's measured stretch more than its length. | The measuring, and that a drawn limb keeps its length between poses. |
-| A letter moves just one limb, and passes the turn on. | The order of the cycle. |
-| The limb takes a peg in reach that bears the letter, and no such peg is higher. If there's such a peg, it finds one. | That among level pegs, it takes the one furthest to its own side. |
-| A letter in reach is added to the draft, up to eight. Deleting takes off just the last, and the ghost is always where the draft leads. | That the keys and buttons do those things. |
-| A word is accepted exactly when it's in the list, and ends at the top or where another can be spelled. Otherwise the right reason is given, and the climb stays as it was. | Reading the list from its file, and the wording of a refusal. The list's order is checked as the page is built. |
-| Climbing records the draft, empties it, and puts the puppet where its ghost was. Undo drops the last word and the draft. Neither changes the board or an earlier word. | That the board being climbed is the one that's drawn. |
-| Redo after Undo word or Start over gives the words from before, and leaves the earlier presses to be taken back in turn. Replaying those words gives the same pose and spools. Redo drops no word, and its count of hints is at least the current one and the dropped one. | That the buttons note each press, and replay and save what Redo gives. When there stops being anything to redo. That the four buttons fit on a phone. |
-| The climb is over at the first word that ends with either hand on the top row. | The ending. |
-| The search finds just the words that can be played. Every letter in reach is offered, and is lit exactly when one of the given words that isn't unsuggested goes on with it. | That the page gives the search's words to the lighting, draws the result and tells a screen reader. Reading the unsuggested words from their file. |
-| Below the top, a draft that begins a playable, suggested word either is one or has a lit letter to follow it. The remark "Pick a lit letter" comes only when one is lit. | The other remarks, which are compared with a plain model for every draft from five poses. That the first night's welcome has lit pegs to point to. |
-| A replay stays on its board, and takes the words in order until the rules refuse one. On the same board, a climb's words bring back all of its moves. | Saving the words, and that the board is the same. Every peg is pinned, for the seven nights and each day from 2027 to 2036. |
-| A saved climb is replaced exactly when the save names it as the one that it last saw. No other wall's is touched. | That a tab names the one that it showed, and follows the other tabs. |
-| Every wall with a word or a star saved is among those offered. | Drawing that list, its order, and that today's wall changes at midnight. |
-| Every wall's verse is made of built-in words that lead from the floor to the top, within par. That holds because the verse is replayed and checked each time a wall is made. | That making a wall succeeds, for those nights and days, and that there are pegs under the first pose. |
-| The plan that hints follow goes on from your words to the top. None of its new words is unsuggested. Both are checked on every call. Given the verse, there's a plan anywhere along it, including the floor. | That the page gives it the verse, and that a plan is found elsewhere. The search is limited, and says so if it gives up. |
-| Hint's plan is the verse while the words and the draft follow it. Otherwise it's the plan above, or one whose next word goes on from the draft and takes a spool, which is checked on every call. | That it does head for a glowing spool when there's a way up with one, and that hints alone lead home. |
-| A hint keeps the letters that agree with its word, and adds the next. | That its word is the plan's next. |
-| Counting a press of Hint leaves a count that misses "No hints". It adds one, unless the draft is unchanged and the count is already above 0, or the count can go no higher. Only Hint asks for a plan. | That every press is counted, saved and shared between tabs, that only starting over clears the count, and that a count of 0 earns the star. |
-| Every wall has a spool for each limb, on four different pegs, none of them a starting peg. Its verse takes all four, and reaches the top within par. | Which of the verse's pegs each hangs on, compared with a plain model for the nights and a year of days. |
-| A spool is taken exactly when a letter of a climbed word has sent its limb to its peg. Climbing a word takes just those that the ghost previewed, so undoing it puts back just those. | That the score, the remark, the picture and the ending show them, after a reload and in another tab too. That the maker wakes only for all four. |
-| Below the top, a spool glows exactly when one of the given words that isn't unsuggested, and is the draft or begins with it, would take it. At the top, none does. | That the page gives it the search's words, draws the glow and tells a screen reader. |
-| Recording a count of spools keeps the greater of it and that wall's record, and changes no other wall's. | That it's recorded just when a climb is finished, or a finished one is opened, and that older saves open. |
-| Recording a finish never lowers the stars of any wall. It keeps the old result or the new, and changes nothing else. | Counting the stars, breaking a tie, and saving them. |
+| No two limbs share a peg, on the puppet or its ghost. | That there are pegs under the starting pose. |
+| No limb stretches beyond its length, in any pose. | How a stretch is measured, and that a drawn limb keeps its length between poses. |
+| A letter moves just the limb whose turn it is. | That the turn passes from limb to limb, in the right order. |
+| The limb takes the highest peg in reach that bears the letter, whenever there is one. | That among level pegs, it takes the one furthest to its own side. |
+| Until the climb is over, any letter in reach can be added to the draft, up to eight. Deleting takes off just the last. The ghost is always where the draft leads. | |
+| A word is accepted exactly when it's in the list, and ends at the top or with another word in reach. That other word may itself be refused: see Limits. A refusal has the right reason, and changes nothing. | The wording of a refusal. |
+| Climbing a word puts the puppet where its ghost was, and empties the draft. Undo word drops the last word and the draft. Neither changes the wall or an earlier word. | That Start over goes back to the floor. |
+| Redo brings back the words, the pose and the spools from before Undo word or Start over. Further presses take back the earlier ones in turn. | When there stops being anything to redo. |
+| Redo never drops a word or lowers the count of hints, and a dropped climb brings its count back. | |
+| The climb is over at the first word that ends with a hand on the top row. | The ending. |
 
-Nothing about the views or the painting is proved, and no test listens to the sound. The proofs are
-about calls that return, so they don't rule out a panic.
+### Lights and hints
+
+| Proved | Only tested |
+|-|-|
+| Every playable word is found, and no other. A peg that you can take is lit exactly when its letter leads on to a playable, suggested word. | |
+| Following the lights always ends in a playable, suggested word, though not always in a way up. "Pick a lit letter" is said only when one is lit. | The other remarks, and the first night's welcome. |
+| The way up that Hint finds goes on from your words to the top, by suggested words alone. That's checked on every call. | That the word it spells is the next on that way, and that hints alone lead home. |
+| While your words follow the verse, Hint always finds a way up. It's the verse itself if your draft follows that too. | That it finds one elsewhere. The search is limited, and says so if it gives up. |
+| Spools change a hint only to a word that goes on from your draft and takes one. That's checked on every call. | That Hint does head for a glowing spool when there's a way up with one. |
+| A hint keeps the letters that agree with its word, and adds the next. | |
+| Only Hint looks for a way up. Once a press is counted, the count misses "No hints". A press adds one, unless it leaves the draft alone and a hint is already counted. | That every press is counted, that only starting over clears the count, and that a count of 0 earns the star. |
+
+### Walls and spools
+
+| Proved | Only tested |
+|-|-|
+| Every wall's verse climbs it, using words from the list. That's checked each time a wall is made. Par is never less than the verse's number of words. | That making a wall succeeds, and gives the same pegs each time, for the seven nights and each day from 2027 to 2036. |
+| Every wall has a spool for each limb, on four different pegs, none of them a starting peg. Its verse takes all four. | Which of the verse's pegs each hangs on. |
+| A spool is taken exactly when a letter of a climbed word has sent its limb to its peg. A word takes just those that the ghost previewed, and undoing it puts back just those. | That the maker wakes only for all four. |
+| A spool glows exactly when it would be taken by a playable, suggested word that is the draft or begins with it. At the top, none glows. | |
+
+### Saving
+
+These are about one save at a time. If two tabs save at the same instant, one save can be lost.
+
+| Proved | Only tested |
+|-|-|
+| On the same wall, a climb's saved words bring back all of its moves. If the rules refuse a saved word, the climb stops just before it. | |
+| A save replaces a wall's climb exactly when that's still the one that the tab last saw. It touches no other wall's. | That the tab keeps track of what it last saw, and that older saves open. |
+| Every wall with a word or a star saved is in the list of walls. | The list's order, and that today's wall changes at midnight. |
+| A finish never lowers any wall's stars, and a better one raises its own wall's. | Counting the stars, and that fewer words break a tie. |
+| A wall's record of spools is the most that's been recorded there. | That it's recorded just when a climb is finished, or a finished one is opened. |
 
 ## Limits
 
