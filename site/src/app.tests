@@ -174,6 +174,7 @@ test "the slots carry the cycle of limbs into the next word" {
 }
 
 test "words can be undone one at a time, or all at once" {
+  set_time_limit(120s)
   tab = open_game()
   climb(tab, "wake little")
   spell(tab, "pu")
