@@ -38,6 +38,10 @@ are on the same wall share one climb. If a tab has slept through a change to it,
 brings it up to date: there's no answer, and nothing is counted. A daily wall stays in the list
 while it has a word or a star saved.
 
+A sound that can't be played when it's due is never played later. That goes for a tab where nothing
+has been pressed yet, and for the rest of a tune that the browser interrupts. The newest sound waits
+up to a quarter of a second for the speakers to wake, so that a first key still has its note.
+
 ### Redo
 
 **Redo** takes back the latest Undo word or Start over, and further presses take back the earlier
@@ -82,7 +86,7 @@ or opened.
 The proofs cover the rules, and not the page around them. So for every row below, it's only tested
 that the keys, taps and buttons use the right rule, on the wall that's shown and with the words that
 can be played there. It's also only tested that the answer is drawn, read out, saved and shown in
-other tabs, and that the two word lists are read correctly. No test listens to the sound, and the
+other tabs, and that the two word lists are read correctly. The sound is only tested, and the
 proofs don't rule out a crash.
 
 The *draft* is the word that you're spelling, and a word is *playable* if it would be accepted next.
@@ -179,6 +183,8 @@ In site/src:
 - game.stet has the state, and remarks.stet what the page says about it.
 - scene/ moves the picture, paint/ draws it, and stage.stet is the canvas.
 - panel/ has the controls.
+
+The scripts in test/ drive the built page in Chromium, for what a page test can't reach.
 
 The dialogs, toasts, tooltips, icons, gestures and look are Stet's. Two parts that might have fitted
 were left. widgets/shortcuts is for commands, and nearly every key here is a letter being typed.
