@@ -22,6 +22,7 @@ pub var level = levels.find(@records.current) else nights[0]
 pub live wall = @level.wall()
 pub var climb = Climb.replay(@wall.board, @records.attempt(@level.id).words)
 var hints = @records.attempt(@level.id).hints
+var restarts = @records.attempt(@level.id).restarts
 
 // What was saved for this wall when this tab last read or wrote it.
 var seen = @records.attempt(@level.id)
@@ -73,6 +74,7 @@ pub fn open(chosen: Level) {
 fn resume(attempt: Attempt) {
   @climb = Climb.replay(@wall.board, attempt.words)
   @hints = attempt.hints
+  @restarts = attempt.restarts
   @plan = @wall.verse
   @reply = none
 }
@@ -92,20 +94,22 @@ fn record_haul() {
 
 task record_first_haul { record_haul() }
 
-// Follows what another tab has done on this wall. The draft is kept unless the puppet has moved.
+// Follows what another tab has done on this wall. The draft, Hint's answer and Redo are kept
+// unless the puppet has moved, or the climb that they belong to has been dropped.
 fn catch_up() {
   newest = @records.attempts.get(@level.id) else return
-  if newest.words == @seen.words {
-    // Only starting over lowers the count. Redo mustn't bring hinted words into that new climb.
-    if newest.hints < @seen.hints { @setbacks = Setbacks() }
+  if newest.words == @seen.words and not newest.has_restarted_since(@seen) {
     @seen = newest
     @hints = newest.hints
+    @restarts = newest.restarts
   } else {
     resume_saved()
   }
 }
 
-fn current_attempt() -> Attempt { Attempt { words: @climb.words(), hints: @hints } }
+fn current_attempt() -> Attempt {
+  Attempt { words: @climb.words(), hints: @hints, restarts: @restarts }
+}
 
 fn save() {
   (id, attempt, expected) = (@level.id, current_attempt(), @seen)
@@ -186,7 +190,7 @@ pub fn take_back() {
 
 pub fn start_over() {
   @setbacks.note_start_over(current_attempt())
-  resume(Attempt {})
+  resume(Attempt { restarts: @restarts.saturating_add(1) })
   save()
 }
 

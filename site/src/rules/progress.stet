@@ -2,7 +2,8 @@
 import json { Json }
 
 // Only the words are kept. They're replayed through the rules, so a save can't hold a bad pose.
-pub data Attempt { words: List<Text> = [], hints: u32 = 0 }
+// `restarts` counts the wall's Start overs, so that a tab can tell of one that it slept through.
+pub data Attempt { words: List<Text> = [], hints: u32 = 0, restarts: u32 = 0 }
 pub data Best { stars: Int, words: Int }
 
 // The maps' keys and `current` are the ids of levels. Only the methods here can change the maps.
@@ -15,6 +16,11 @@ pub type Progress {
 pub Attempt is Json
 pub Best is Json
 pub Progress is Json
+
+// A tab left open from before `restarts` doesn't save it, but only Start over lowers the hints.
+pub fn Attempt.has_restarted_since(self, earlier: Attempt) -> Bool {
+  @restarts > earlier.restarts or @hints < earlier.hints
+}
 
 pub fn Progress.new() -> Progress { Progress {} }
 

@@ -16,7 +16,7 @@ pub fn Setbacks.note_undo(edit self, before: Attempt) {
 
 // There may be nothing to drop, if another tab has started over while this one was asking.
 pub fn Setbacks.note_start_over(edit self, before: Attempt) {
-  if before != Attempt {} { @dropped.push(before) }
+  if not before.words.is_empty() or before.hints > 0 { @dropped.push(before) }
 }
 
 // Takes back the newest setback, and gives the attempt that results.
@@ -26,6 +26,7 @@ pub fn Setbacks.redo(edit self, current: Attempt) -> Attempt? {
   claim if result is some(redone) and (old @dropped).last() is some(setback) {
     redone.words == current.words + setback.words
       and redone.hints == min(Int(current.hints) + setback.hints, u32.max_value())
+      and redone.restarts == current.restarts
   }
 
   // It never costs a word, and never wins back "No hints".
@@ -34,7 +35,8 @@ pub fn Setbacks.redo(edit self, current: Attempt) -> Attempt? {
   }
 
   newest = try @dropped.pop()
-  Attempt { words: current.words + newest.words, hints: current.hints.saturating_add(newest.hints) }
+  hints = current.hints.saturating_add(newest.hints)
+  Attempt { ..current, words: current.words + newest.words, hints }
 }
 
 // What Redo gives and the setbacks that it leaves, when it follows Undo word. `hints` is the count
