@@ -94,6 +94,35 @@ pub fn Progress.record_finish(edit self, id: Str, finish: Best) {
   @bests[id] = finish
 }
 
+// Whatever is saved, no wall leaves the list, and the one that it's saved for is in it.
+pub proof fn no_save_loses_a_wall(
+  before: Progress,
+  usual: [Text],
+  id: Text,
+  attempt: Attempt,
+  seen: Attempt,
+  finish: Best?,
+) {
+  spec listed = after_save(before, id, attempt, seen, finish).ids_on_offer(usual)
+  claim listed.has(id)
+  claim every earlier in before.ids_on_offer(usual) { listed.has(earlier) }
+}
+
+spec fn after_save(
+  before: Progress,
+  id: Text,
+  attempt: Attempt,
+  seen: Attempt,
+  finish: Best?,
+) -> Progress {
+  var progress = before
+  if progress.record_attempt(id, attempt, seen: seen) and finish is some(best) {
+    progress.record_finish(id, best)
+  }
+
+  progress
+}
+
 // The most spools brought home in one finish, by the ids of levels. It's saved apart from Progress,
 // where a tab left open from before there were spools would drop it at its next save.
 pub type Hauls { pub readonly most: Map<Text, Int> = Map() }
