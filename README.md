@@ -37,8 +37,11 @@ The browser remembers your place, your count of hints and your best result on ea
 are on the same wall share one climb. Start over clears the draft and Hint's answer in all of them,
 even one that slept through it. Another tab's Hint leaves your draft alone, as does anything done on
 another wall. If a tab has slept through a change to the climb, its next Hint only brings it up to
-date: there's no answer, and nothing is counted. A daily wall stays in the list while it has a word
-or a star saved.
+date: there's no answer, and nothing is counted.
+
+A daily wall stays in the list once a word has been climbed or Hint pressed there, whatever is
+undone or dropped later. With no word and no star, it says "Not climbed". One that was only looked
+at, or typed on, goes when its day ends.
 
 A sound that can't be played when it's due is never played later. That goes for a tab where nothing
 has been pressed yet, and for the rest of a tune that the browser interrupts. The newest sound waits
@@ -139,7 +142,7 @@ These are about one save at a time. If two tabs save at the same instant, one sa
 |-|-|
 | On the same wall, a climb's saved words bring back all of its moves. If the rules refuse a saved word, the climb stops just before it. | |
 | A save replaces a wall's climb exactly when that's still the one that the tab last saw. It touches no other wall's. | That the tab keeps track of what it last saw, that Start over clears every tab's draft, and that older saves open. |
-| Every wall with a word or a star saved is in the list of walls. | The list's order, and that today's wall changes at midnight. |
+| Every wall that has a save is in the list of walls, even with no words left, and no later save takes it out. | That climbing a word or pressing Hint saves a wall, and looking or typing doesn't. The list's order, and that today's wall changes at midnight. |
 | A finish never lowers any wall's stars, and a better one raises its own wall's. | Counting the stars, and that fewer words break a tie. |
 | A wall's record of spools is the most that's been recorded there. | That it's recorded just when a climb is finished, or a finished one is opened. |
 

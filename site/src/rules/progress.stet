@@ -30,22 +30,17 @@ pub fn Progress.attempt(self, id: Str) -> Attempt { @attempts.get(id) else Attem
 pub fn Progress.ids_on_offer(self, usual: [Text]) -> List<Text> {
   claim usual.is_prefix_of(result)
 
-  // There's always a way back to a wall that has a word or a star saved.
+  // A wall gets its save when a word is climbed or Hint is pressed there, and from then on there's
+  // always a way back to it.
   claim every id: Text {
-    result.has(id) == (usual.has(id) or @bests.has(id) or not @attempt(id).words.is_empty())
+    result.has(id) == (usual.has(id) or @bests.has(id) or @attempts.has(id))
   }
 
-  begun = @attempts.keys().filter(id => not (@bests.has(id) or @attempt(id).words.is_empty()))
-  prove every id: Text {
-    begun.has(id) == not (@bests.has(id) or @attempt(id).words.is_empty())
-  }
-
-  climbed = @bests.keys() + begun
-  prove every id: Text {
-    climbed.has(id) == (@bests.has(id) or not @attempt(id).words.is_empty())
-  }
-
-  others = climbed.filter(id => not usual.has(id))
+  begun = @attempts.keys().filter(id => not @bests.has(id))
+  prove every id: Text { begun.has(id) == (@attempts.has(id) and not @bests.has(id)) }
+  played = @bests.keys() + begun
+  prove every id: Text { played.has(id) == (@bests.has(id) or @attempts.has(id)) }
+  others = played.filter(id => not usual.has(id))
   prove every id: Text { others.sorted().reversed().has(id) == others.has(id) }
   usual + others.sorted().reversed()
 }
@@ -66,6 +61,10 @@ pub fn Progress.record_attempt(edit self, id: Str, attempt: Attempt, seen: Attem
 
   claim identical(self, Progress { ..old self, attempts: @attempts })
 
+  // Whatever is saved, this wall is in the list afterward, and no other has left it.
+  claim @ids_on_offer([]).has(id)
+  claim every listed in (old self).ids_on_offer([]) { @ids_on_offer([]).has(listed) }
+
   if @attempts.get(id) is some(saved) and saved != seen { return false }
   @attempts[id] = attempt
   true
@@ -85,6 +84,9 @@ pub fn Progress.record_finish(edit self, id: Str, finish: Best) {
   claim every other: Text { other == id or @bests.get(other) == (old @bests).get(other) }
   claim identical(self, Progress { ..old self, bests: @bests })
 
+  // No wall leaves the list.
+  claim every listed in (old self).ids_on_offer([]) { @ids_on_offer([]).has(listed) }
+
   if @bests.get(id) is some(best) {
     if best.stars > finish.stars or (best.stars == finish.stars and best.words <= finish.words) {
       return
@@ -92,35 +94,6 @@ pub fn Progress.record_finish(edit self, id: Str, finish: Best) {
   }
 
   @bests[id] = finish
-}
-
-// Whatever is saved, no wall leaves the list, and the one that it's saved for is in it.
-pub proof fn no_save_loses_a_wall(
-  before: Progress,
-  usual: [Text],
-  id: Text,
-  attempt: Attempt,
-  seen: Attempt,
-  finish: Best?,
-) {
-  spec listed = after_save(before, id, attempt, seen, finish).ids_on_offer(usual)
-  claim listed.has(id)
-  claim every earlier in before.ids_on_offer(usual) { listed.has(earlier) }
-}
-
-spec fn after_save(
-  before: Progress,
-  id: Text,
-  attempt: Attempt,
-  seen: Attempt,
-  finish: Best?,
-) -> Progress {
-  var progress = before
-  if progress.record_attempt(id, attempt, seen: seen) and finish is some(best) {
-    progress.record_finish(id, best)
-  }
-
-  progress
 }
 
 // The most spools brought home in one finish, by the ids of levels. It's saved apart from Progress,
