@@ -30,7 +30,8 @@ async function looksOf(tab) {
     return [...document.querySelectorAll("button")].map(button => {
       const { x, y, width } = button.getBoundingClientRect()
       const gray = down => pen.getImageData(2 * x + width, Math.round(2 * (y + down)), 1, 1).data[0]
-      return { label: button.ariaLabel ?? button.textContent, grays: [gray(0.25), gray(5)] }
+      const state = `${button.className}, disabled: ${button.disabled}, on: ${button.ariaPressed}`
+      return { label: button.ariaLabel ?? button.textContent, state, grays: [gray(0.25), gray(5)] }
     })
   }, data)
 }
@@ -57,5 +58,28 @@ for (const scheme of ["light", "dark"]) {
       const whole = await looksOf(tab)
       assert.equal(lettersLike(whole, find(begun, "A")), "DNS")
       assert.ok(gap(find(whole, "Climb"), find(begun, "Climb")) >= plainGap)
+    }))
+
+  test(`in ${scheme} forced colors, any button looks plainly different in each of its states`, () =>
+    inChromium(async open => {
+      const tab = await open(forcedColors(scheme))
+      const seen = await looksOf(tab)
+      const keys = [..."wake", "Enter", ..."little", "Enter"].map(key => () => tab.press(key))
+      const clicks = ["Undo word", "Hint", "Mute"].map(label => () => tab.click(label))
+      for (const step of [...keys, ...clicks]) {
+        await step()
+        seen.push(...await looksOf(tab))
+      }
+
+      const unclear = new Set()
+      for (const [label, looks] of Map.groupBy(seen, look => look.label)) {
+        for (const one of looks) {
+          if (looks.some(other => (one.state != other.state) != (gap(one, other) >= plainGap))) {
+            unclear.add(label)
+          }
+        }
+      }
+
+      assert.equal([...unclear].sort().join(" "), "")
     }))
 }
