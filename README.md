@@ -47,6 +47,9 @@ A sound that can't be played when it's due is never played later. That goes for 
 has been pressed yet, and for the rest of a tune that the browser interrupts. The newest sound waits
 up to a quarter of a second for the speakers to wake, so that a first key still has its note.
 
+In high contrast, a lit key is solid, an unlit key in reach has an outline, and a key out of reach
+is a bare letter. Climb is solid when the draft can be climbed.
+
 ### Redo
 
 **Redo** takes back the latest Undo word or Start over, and further presses take back the earlier

@@ -72,3 +72,19 @@
 @media (max-width: 50rem), (max-height: 34rem) {
   .remark { min-height: 2.4em; font-size: 0.85rem; line-height: 1.2 }
 }
+
+/* Forced colors drop the keys' fills. So a lit key is solid, an unlit one has an outline, and one
+   that's out of reach is a bare letter. */
+@media (forced-colors: active) {
+  .keys button { border: 2px solid; transition: none }
+  .keys button:disabled { border: 0; font-weight: normal }
+
+  .keys .lit, .keys .ready {
+    forced-color-adjust: none;
+    border-color: ButtonText;
+    outline-color: Highlight;
+    background: ButtonText;
+    color: ButtonFace;
+    box-shadow: none;
+  }
+}
