@@ -65,3 +65,52 @@ test("with large text on a phone, the buttons are whole and can be tapped, at th
       assert.ok(four.every(({ box }) => box.top == four[0].box.top && box.bottom <= 640))
     }
   }))
+
+// There are phones either way up, and the narrowest windows that get each of the wider layouts.
+function* screensFor(text) {
+  for (const [width, height] of [[320, 568], [360, 640], [412, 915], [568, 320], [915, 412]]) {
+    yield { width, height, text, isPhone: true }
+  }
+
+  for (const [width, height] of [[320, 568], [35.5 * text, 400], [50 * text + 1, 34 * text + 1]]) {
+    yield { width, height, text, isPhone: false }
+  }
+}
+
+const press = (tab, selector) => tab.run(it => document.querySelector(it).click(), selector)
+
+async function openDialog(tab, selector) {
+  await press(tab, selector)
+  await tab.until(() => document.querySelector("dialog[open]") != null)
+}
+
+// Each scene leads on from the one before.
+const scenes = {
+  "in play": tab => tab.climb("wake little"),
+  "at the ending": tab => tab.climb("puppet"),
+  "in Help": tab => openDialog(tab, "[aria-label=Help]"),
+  "in the list of walls": tab => openDialog(tab, ".wall-name"),
+  "when Start over asks": tab => openDialog(tab, ".tools > :last-child"),
+  "on the daily wall": async tab => {
+    await openDialog(tab, ".wall-name")
+    await press(tab, ".walls li:last-child button")
+  },
+}
+
+test("every button is whole and can be tapped, on any screen and with text from 16 to 24 pixels", () =>
+  inChromium(async open => {
+    const [tab, faults] = [await open(), []]
+    for (const [scene, enter] of Object.entries(scenes)) {
+      await enter(tab)
+      for (const screen of [16, 18, 20, 22, 24].flatMap(text => [...screensFor(text)])) {
+        await setScreen(tab, screen)
+        const names = (await tab.run(measureButtons)).filter(it => !isUsable(it)).map(it => it.name)
+        if (names.length > 0) faults.push(`${scene}, ${JSON.stringify(screen)}: ${names.join(", ")}`)
+      }
+
+      await tab.run(() => document.querySelector("dialog[open]")?.requestClose())
+      await tab.until(() => document.querySelector("dialog[open]") == null)
+    }
+
+    assert.ok(faults.length == 0, faults.join("\n"))
+  }))
