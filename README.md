@@ -50,6 +50,10 @@ up to a quarter of a second for the speakers to wake, so that a first key still 
 In high contrast, a lit key is solid, an unlit key in reach has an outline, and a key out of reach
 is a bare letter. Climb is solid when the draft can be climbed.
 
+At widths from 320 pixels, with the browser's text from 16 to 24 pixels, no button passes a side of
+the screen. Large text keeps its size, so the buttons take more lines, and may have to be scrolled
+down to. With 16-pixel text, Hint, Undo word, Redo and Start over share one line.
+
 ### Redo
 
 **Redo** takes back the latest Undo word or Start over, and further presses take back the earlier
@@ -94,8 +98,8 @@ or opened.
 The proofs cover the rules, and not the page around them. So for every row below, it's only tested
 that the keys, taps and buttons use the right rule, on the wall that's shown and with the words that
 can be played there. It's also only tested that the answer is drawn, read out, saved and shown in
-other tabs, and that the two word lists are read correctly. The sound is only tested, and the
-proofs don't rule out a crash.
+other tabs, and that the two word lists are read correctly. The sound, high contrast and large text
+are only tested, and the proofs don't rule out a crash.
 
 The *draft* is the word that you're spelling, and a word is *playable* if it would be accepted next.
 The chest hangs at the middle of the four holds. A peg is *in reach* if no limb is on it, and moving
@@ -192,7 +196,9 @@ In site/src:
 - scene/ moves the picture, paint/ draws it, and stage.stet is the canvas.
 - panel/ has the controls.
 
-The scripts in test/ drive the built page in Chromium, for what a page test can't reach.
+The scripts in test/ drive the built page in Chromium, for what a page test can't reach: sound,
+forced colors and the size of text. To run one alone, `stet build`, and then, for example,
+`SITE=site/tmp/site test/sound.mjs`.
 
 The dialogs, toasts, tooltips, icons, gestures and look are Stet's. Two parts that might have fitted
 were left. widgets/shortcuts is for commands, and nearly every key here is a letter being typed.

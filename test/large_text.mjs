@@ -72,7 +72,8 @@ function* screensFor(text) {
     yield { width, height, text, isPhone: true }
   }
 
-  for (const [width, height] of [[320, 568], [35.5 * text, 400], [50 * text + 1, 34 * text + 1]]) {
+  const edges = [[20 * text, 740], [35.5 * text, 400], [50 * text + 1, 34 * text + 1]]
+  for (const [width, height] of [[320, 568], ...edges]) {
     yield { width, height, text, isPhone: false }
   }
 }

@@ -26,3 +26,8 @@ h2 { margin: 0; font-size: 1.5rem }
   .ending { font-size: 0.875rem }
   .verse q { font-size: 1rem }
 }
+
+/* Large text on a phone. */
+@media (width < 20rem) {
+  .onward { flex-wrap: wrap }
+}

@@ -21,3 +21,9 @@ h1 { width: 100%; margin: 0; font-size: 1.8rem; color: var(--gold); text-align: 
   h1 { flex: none; width: 7.6em; font-size: 0.7rem; line-height: 1.15; text-align: left }
   .wall-name { min-width: 0; padding-inline: 0.4rem; font-size: 0.8rem; line-height: 1.1; white-space: normal }
 }
+
+/* Large text leaves no room beside the title. */
+@media (width < 17rem) {
+  header { flex-wrap: wrap }
+  h1 { width: 100%; text-align: center }
+}

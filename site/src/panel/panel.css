@@ -43,3 +43,9 @@
   .tools button { flex: auto; max-width: 7.5rem; min-height: 2.25rem; padding-inline: 0.25rem; font-size: 0.875rem }
   .story, .climbed { display: none }
 }
+
+/* Large text makes a phone narrower than 20rem, which is the least that the usual layout fits. */
+@media (width < 20rem) {
+  .tools { flex-wrap: wrap }
+  .tools button { flex-basis: 50%; max-width: none }
+}

@@ -73,6 +73,14 @@
   .remark { min-height: 2.4em; font-size: 0.85rem; line-height: 1.2 }
 }
 
+/* Large text needs narrower letters, and a line for Climb. */
+@media (width < 17rem) {
+  .keys div { flex-wrap: wrap; row-gap: 0.4rem }
+  .keys button { font-family: var(--font-sans) }
+  .keys .erase { width: 17.3% }
+  .keys .climb { width: 100% }
+}
+
 /* Forced colors drop the keys' fills. So a lit key is solid, an unlit one has an outline, and one
    that's out of reach is a bare letter. */
 @media (forced-colors: active) {

@@ -20,3 +20,8 @@
 strong { font: bold 1rem var(--font-heading) }
 small, .record, .haul { font-size: 0.8rem; color: var(--faded) }
 .best { color: var(--gold) }
+
+/* Large text on a phone. */
+@media (width < 20rem) {
+  .walls { grid-template-columns: 1fr }
+}
