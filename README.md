@@ -43,6 +43,8 @@ A daily wall stays in the list once a word has been climbed or Hint pressed ther
 undone or dropped later. With no word and no star, it says "Not climbed". One that was only looked
 at, or typed on, goes when its day ends.
 
+### Sound, contrast and large text
+
 A sound that can't be played when it's due is never played later. That goes for a tab where nothing
 has been pressed yet, and for the rest of a tune that the browser interrupts. The newest sound waits
 up to a quarter of a second for the speakers to wake, so that a first key still has its note.

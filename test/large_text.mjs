@@ -11,7 +11,8 @@ async function setScreen(tab, { width, height, text, isPhone }) {
   await tab.send("Emulation.setTouchEmulationEnabled", { enabled: isPhone })
   const screen = { width, height, deviceScaleFactor: 1, mobile: isPhone }
   await tab.send("Emulation.setDeviceMetricsOverride", screen)
-  await tab.until(text => parseFloat(getComputedStyle(document.documentElement).fontSize) >= text, text)
+  const hasSize = text => parseFloat(getComputedStyle(document.documentElement).fontSize) >= text
+  await tab.until(hasSize, text)
 }
 
 // This runs in the page. It scrolls up or down to each button that's in use, and measures it.
@@ -98,7 +99,7 @@ const scenes = {
   },
 }
 
-test("every button is whole and can be tapped, on any screen and with text from 16 to 24 pixels", () =>
+test("every button is whole and can be tapped, on any screen, with text of 16 to 24 pixels", () =>
   inChromium(async open => {
     const [tab, faults] = [await open(), []]
     for (const [scene, enter] of Object.entries(scenes)) {
@@ -106,7 +107,7 @@ test("every button is whole and can be tapped, on any screen and with text from 
       for (const screen of [16, 18, 20, 22, 24].flatMap(text => [...screensFor(text)])) {
         await setScreen(tab, screen)
         const names = (await tab.run(measureButtons)).filter(it => !isUsable(it)).map(it => it.name)
-        if (names.length > 0) faults.push(`${scene}, ${JSON.stringify(screen)}: ${names.join(", ")}`)
+        if (names.length > 0) faults.push(`${scene}, ${JSON.stringify(screen)}: ${names}`)
       }
 
       await tab.run(() => document.querySelector("dialog[open]")?.requestClose())

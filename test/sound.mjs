@@ -16,7 +16,7 @@ async function watchFromSecondTab(open, words, seconds) {
   return second
 }
 
-test("the first letter in a second tab plays its note, and none of the knocks that were missed", () =>
+test("the first letter in a second tab plays its note, and none of the knocks that it missed", () =>
   inChromium(async open => {
     const tab = await watchFromSecondTab(open, "wake little", 4)
     await tab.press("p")

@@ -94,7 +94,9 @@ class Tab {
   show() { return this.send("Page.bringToFront") }
 
   async press(key) {
-    for (const type of ["keyDown", "keyUp"]) await this.send("Input.dispatchKeyEvent", { type, key })
+    for (const type of ["keyDown", "keyUp"]) {
+      await this.send("Input.dispatchKeyEvent", { type, key })
+    }
   }
 
   async spell(letters) {
