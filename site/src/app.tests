@@ -1,5 +1,5 @@
 import test_tabs { css }
-import ./playing { climb, draft, lit_keys, open_game, remark, return_to, score, spell }
+import ./playing { Score, climb, draft, lit_keys, open_game, remark, return_to, score, spell }
 
 with test_tabs
 
@@ -18,16 +18,16 @@ with test_tabs
 
 test "a word is previewed as it's typed, and climbed at Enter" {
   tab = open_game()
-  expect score(tab) == "6 0 4"
+  expect score(tab) == Score { rows: 6, par: 4 }
   expect remark(tab) == "Spell a word from the lit pegs to climb. Try WAKE."
   spell(tab, "Wa")
   expect remark(tab) == "Pick a lit letter for the left foot."
   spell(tab, "ke")
-  expect draft(tab) == "WAKE" and score(tab) == "6 0 4"
+  expect draft(tab) == "WAKE" and score(tab) == Score { rows: 6, par: 4 }
   expect remark(tab) == "WAKE climbs 1 row. It takes 2 spools."
   tab.press("enter")
   tab.press("enter")
-  expect draft(tab) == "" and score(tab) == "5 1 4"
+  expect draft(tab) == "" and score(tab) == Score { rows: 5, words: 1, par: 4, spools: 2 }
   expect tab.texts(css(".climbed li")) == ["wake"]
 }
 
@@ -72,7 +72,7 @@ test "where every playable word is unsuggested, nothing is lit and the page says
   expect lit_keys(tab) == "" and tab.name_of(css("canvas")).ends_with("Lit pegs: none.")
   expect remark(tab) == "No letter is lit here. Undo a word."
   climb(tab, "pimp")
-  expect score(tab) == "22 3 11"
+  expect score(tab) == Score { rows: 22, words: 3, par: 11 }
 }
 
 test "a slur isn't lit beside a plain word, and a saved climb that has it comes back whole" {
@@ -90,7 +90,7 @@ test "after clicking the keys, Enter climbs and doesn't press the last key again
   tab = open_game()
   for key in ["W", "A", "K", "Delete a letter", "K", "E"] { tab.click(key) }
   tab.press("enter")
-  expect draft(tab) == "" and score(tab) == "5 1 4"
+  expect draft(tab) == "" and score(tab) == Score { rows: 5, words: 1, par: 4, spools: 2 }
 }
 
 test "Enter presses a button that was reached by keyboard, until typing begins again" {
@@ -100,7 +100,7 @@ test "Enter presses a button that was reached by keyboard, until typing begins a
   tab.press("enter")
   expect draft(tab) == "WA" and remark(tab) == "Pick a lit letter for the left foot."
   climb(tab, "ke")
-  expect score(tab) == "5 1 4"
+  expect score(tab) == Score { rows: 5, words: 1, par: 4, spools: 2 }
 }
 
 test "each mistake is explained, and moves nothing" {
@@ -111,7 +111,7 @@ test "each mistake is explained, and moves nothing" {
   expect remark(tab) == "A word needs at least 3 letters."
   climb(tab, "k")
   expect remark(tab) == "WAK isn't in the puppet's dictionary."
-  expect draft(tab) == "WAK" and score(tab) == "6 0 4"
+  expect draft(tab) == "WAK" and score(tab) == Score { rows: 6, par: 4 }
   tab.press("escape")
   spell(tab, "w1t")
   tab.press("ctrl+e")
@@ -135,7 +135,7 @@ test "a word that no other could follow is warned of, and refused" {
   expect remark(tab) == "PEARLS is a dead end: no word could begin from that pose."
   expect tab.count(css(".climb.ready")) == 0
   tab.click("Climb")
-  expect draft(tab) == "PEARLS" and score(tab) == "6 0 4"
+  expect draft(tab) == "PEARLS" and score(tab) == Score { rows: 6, par: 4 }
 }
 
 test "a word is accepted though only dead ends can follow it, and the page says to undo" {
@@ -153,7 +153,7 @@ test "a half-spelled word isn't saved, though its hint is" {
   spell(tab, "a")
   expect draft(tab) == "WA"
   tab.reload()
-  expect draft(tab) == "" and playing.hints(tab) == "1"
+  expect draft(tab) == "" and score(tab).hints == 1
 }
 
 test "a ninth letter is refused, and the eight can still be climbed" {
@@ -161,7 +161,7 @@ test "a ninth letter is refused, and the eight can still be climbed" {
   spell(tab, "pantsuits")
   expect remark(tab) == "A word has at most 8 letters."
   tab.click("Climb")
-  expect score(tab) == "2 1 4"
+  expect score(tab) == Score { rows: 2, words: 1, par: 4, spools: 1 }
 }
 
 test "the slots carry the cycle of limbs into the next word" {
@@ -179,14 +179,14 @@ test "words can be undone one at a time, or all at once" {
   climb(tab, "wake little")
   spell(tab, "pu")
   tab.click("Undo word")
-  expect draft(tab) == "" and score(tab) == "5 1 4"
+  expect draft(tab) == "" and score(tab) == Score { rows: 5, words: 1, par: 4, spools: 2 }
   climb(tab, "little")
   tab.click("Start over")
   tab.click("Keep climbing")
-  expect score(tab) == "1 2 4"
+  expect score(tab) == Score { rows: 1, words: 2, par: 4, spools: 4 }
   tab.click("Start over")
   tab.click("Drop")
-  expect score(tab) == "6 0 4" and tab.is_disabled("Undo word")
+  expect score(tab) == Score { rows: 6, par: 4 } and tab.is_disabled("Undo word")
 }
 
 test "a double tap on the last Climb doesn't throw the climb away" {
@@ -201,7 +201,7 @@ test "a double tap on the last Climb doesn't throw the climb away" {
   }
 
   tab.reload()
-  expect score(tab) == "0 3 4"
+  expect score(tab) == Score { rows: 0, words: 3, par: 4, spools: 4 }
 }
 
 test "muting is remembered" {
@@ -221,7 +221,7 @@ test "the help opens and closes, and typing carries on afterward" {
   expect tab.is_visible("Redo takes back Undo word or Start over,")
   tab.click("Got it")
   climb(tab, "ke")
-  expect score(tab) == "5 1 4"
+  expect score(tab) == Score { rows: 5, words: 1, par: 4, spools: 2 }
 }
 
 test "on a phone, the wall and all the controls fit on the screen together" {

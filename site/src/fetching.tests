@@ -1,7 +1,7 @@
 // The spools, as the page shows them. The first night's wall is drawn in app.tests.
 import test_tabs { BrowserTab, css }
 import ./playing {
-  choose_wall, climb, draft, glowing, hints, open_game, remark, return_to, score, spell, spools,
+  Score, choose_wall, climb, draft, glowing, open_game, remark, return_to, score, spell,
 }
 
 with test_tabs
@@ -30,7 +30,7 @@ test "the glow narrows with the draft, and a limb takes nothing from another's p
   spell(tab, "awe")
   expect remark(tab) == "AWE climbs 1 row." and glowing(tab) == ""
   tab.press("enter")
-  expect tab.texts(css(".climbed li")) == ["awe"] and spools(tab) == "0 of 4"
+  expect tab.texts(css(".climbed li")) == ["awe"] and score(tab).spools == 0
 }
 
 test "spools count once they're climbed, in every tab, until their words are undone" {
@@ -38,29 +38,28 @@ test "spools count once they're climbed, in every tab, until their words are und
   tab = open_game()
   expect tab.texts(css(".score dt"))[4] == "Spools"
   spell(tab, "wake")
-  expect remark(tab) == "WAKE climbs 1 row. It takes 2 spools." and spools(tab) == "0 of 4"
+  expect remark(tab) == "WAKE climbs 1 row. It takes 2 spools." and score(tab).spools == 0
   expect glowing(tab) == "left foot, left hand"
   tab.press("enter")
-  expect spools(tab) == "2 of 4"
+  expect score(tab).spools == 2
   climb(tab, "little")
-  expect spools(tab) == "4 of 4"
+  expect score(tab).spools == 4
   tab.reload()
   second = open_game()
-  expect spools(tab) == "4 of 4" and spools(second) == "4 of 4"
+  expect score(tab).spools == 4 and score(second).spools == 4
   tab.click("Undo word")
-  expect spools(tab) == "2 of 4" and spools(second) == "2 of 4"
+  expect score(tab).spools == 2 and score(second).spools == 2
   second.click("Start over")
-  expect spools(tab) == "0 of 4" and spools(second) == "0 of 4"
+  expect score(tab).spools == 0 and score(second).spools == 0
 }
 
 test "the last word takes spools too" {
   tab = open_game()
   climb(tab, "edit")
   spell(tab, "waiter")
-  expect remark(tab) == "WAITER reaches the workbench! It takes 1 spool."
-    and spools(tab) == "1 of 4"
+  expect remark(tab) == "WAITER reaches the workbench! It takes 1 spool." and score(tab).spools == 1
   tab.press("enter")
-  expect spools(tab) == "2 of 4"
+  expect score(tab).spools == 2
 }
 
 test "an unsuggested word makes no spool glow, but takes one like any other" {
@@ -72,7 +71,7 @@ test "an unsuggested word makes no spool glow, but takes one like any other" {
   expect glowing(tab) == ""
   expect remark(tab) == "CRETIN climbs 4 rows. It takes 1 spool."
   tab.press("enter")
-  expect spools(tab) == "1 of 4"
+  expect score(tab).spools == 1
 }
 
 test "off the verse, hints spell a word that takes the glowing spool" {
@@ -80,12 +79,12 @@ test "off the verse, hints spell a word that takes the glowing spool" {
   tab = open_game()
   return_to(tab, "night-5", [])
   climb(tab, "earn")
-  expect glowing(tab) == "left foot" and hints(tab) == "0"
+  expect glowing(tab) == "left foot" and score(tab).hints == 0
   for _ in 0..5 { tab.click("Hint") }
-  expect draft(tab) == "GOUT" and hints(tab) == "4"
+  expect draft(tab) == "GOUT" and score(tab).hints == 4
   expect remark(tab) == "GOUT leads to the top. Press Climb."
   tab.press("enter")
-  expect spools(tab) == "1 of 4"
+  expect score(tab).spools == 1
 }
 
 // What the list of walls says under the first night's name.
@@ -144,7 +143,7 @@ test "an older save opens with its spools, and its result gains them once that w
   tab = open_game()
   tab.store(:local, "progress", old_save("night-7"), is_heard: false)
   tab.reload()
-  expect score(tab) == "25 4 15" and spools(tab) == "1 of 4"
+  expect score(tab) == Score { rows: 25, words: 4, par: 15, spools: 1 }
   expect first_record(tab) == "★★★ 2 words"
   choose_wall(tab, "The Floor")
   expect ending(tab) == ["2 of 4 spools"]
@@ -176,5 +175,5 @@ test "a finish that's refused in a tab that slept sets no record" {
   newer = `{"attempts":{"night-1":{}},"bests":{"night-1":{"stars":1,"words":9}}}`
   tab.store(:local, "progress", newer, is_heard: false)
   climb(tab, "puppet")
-  expect spools(tab) == "0 of 4" and first_record(tab) == "★☆☆ 9 words"
+  expect score(tab).spools == 0 and first_record(tab) == "★☆☆ 9 words"
 }

@@ -2,7 +2,7 @@ import json
 import random
 import test_tabs { BrowserTab, css, open_blank_tab, wait }
 import time
-import ./playing { choose_wall, draft, open_game, return_to, score, spell }
+import ./playing { Score, choose_wall, draft, open_game, return_to, score, spell }
 
 with test_tabs
 
@@ -11,10 +11,10 @@ test "a hint adds a letter, mends a wrong one, and costs no more once the word i
   tab.click("Hint")
   spell(tab, "t")
   tab.click("Hint")
-  expect draft(tab) == "WA" and playing.hints(tab) == "2"
+  expect draft(tab) == "WA" and score(tab).hints == 2
   spell(tab, "ke")
   tab.click("Hint")
-  expect playing.remark(tab) == "WAKE leads to the top. Press Climb." and playing.hints(tab) == "2"
+  expect playing.remark(tab) == "WAKE leads to the top. Press Climb." and score(tab).hints == 2
 }
 
 test "a hint that only confirms a word counts once, is saved, and costs the star" {
@@ -24,11 +24,11 @@ test "a hint that only confirms a word counts once, is saved, and costs the star
   for _ in 0..2 {
     tab.click("Hint")
     expect playing.remark(tab) == "WAKE leads to the top. Press Climb."
-    expect draft(tab) == "WAKE" and playing.hints(tab) == "1"
+    expect draft(tab) == "WAKE" and score(tab).hints == 1
   }
 
   tab.reload()
-  expect playing.hints(tab) == "1"
+  expect score(tab).hints == 1
   playing.climb(tab, "wake little puppet")
   expect tab.texts(css(".earned span")) == ["Reached the bench", "Par or better"]
   expect tab.texts(css(".stars li:not(.earned) span")) == ["No hints"]
@@ -37,7 +37,7 @@ test "a hint that only confirms a word counts once, is saved, and costs the star
 test "nobody pays again to hear that a hinted word is whole" {
   tab = open_game()
   for _ in 0..5 { tab.click("Hint") }
-  expect draft(tab) == "WAKE" and playing.hints(tab) == "4"
+  expect draft(tab) == "WAKE" and score(tab).hints == 4
 }
 
 test "undoing doesn't give hints back, but starting over does" {
@@ -45,9 +45,9 @@ test "undoing doesn't give hints back, but starting over does" {
   tab.click("Hint")
   playing.climb(tab, "ake")
   tab.click("Undo word")
-  expect playing.hints(tab) == "1"
+  expect score(tab).hints == 1
   tab.click("Start over")
-  expect playing.hints(tab) == "0"
+  expect score(tab).hints == 0
 }
 
 test "hints alone lead home, even after a wrong turn" {
@@ -60,7 +60,7 @@ test "hints alone lead home, even after a wrong turn" {
     if playing.remark(tab).ends_with("Press Climb.") { tab.click("Climb") }
   }
 
-  expect score(tab).starts_with("0 ")
+  expect score(tab).rows == 0
   expect tab.texts(css(".stars li:not(.earned) span")).has("No hints")
 }
 
@@ -71,7 +71,8 @@ test "the ending gives the stars and the verse, and a result to copy" {
   expect playing.remark(tab) == "PUPPET reaches the workbench!"
   tab.press("enter")
   playing.climb(tab, "more")
-  expect tab.is_visible("Home in 3 words") and score(tab) == "0 3 4"
+  expect tab.is_visible("Home in 3 words")
+    and score(tab) == Score { rows: 0, words: 3, par: 4, spools: 4 }
   expect tab.texts(css(".earned span")) == ["Reached the bench", "Par or better", "No hints"]
   expect tab.texts(css("q")) == ["wake little puppet"]
   tab.click("Copy result")
@@ -93,17 +94,17 @@ test "a climb and its hints outlast a reload, and a visit to another wall" {
   playing.climb(tab, "ake")
   spell(tab, "li")
   choose_wall(tab, "The Paint Shelf")
-  expect score(tab) == "16 0 8" and playing.hints(tab) == "0" and draft(tab) == ""
+  expect score(tab) == Score { rows: 16, par: 8 } and draft(tab) == ""
   tab.reload()
   expect tab.is_visible("Night 2 · The Paint Shelf")
   expect wall_records(tab)[..2] == ["Partway up", "Not climbed"]
   choose_wall(tab, "The Floor")
   tab.click("Hint")
   tab.reload()
-  expect score(tab) == "5 1 4" and playing.hints(tab) == "2"
+  expect score(tab) == Score { rows: 5, words: 1, par: 4, hints: 2, spools: 2 }
   tab.click("Undo word")
   tab.reload()
-  expect score(tab) == "6 0 4"
+  expect score(tab) == Score { rows: 6, par: 4, hints: 2 }
 }
 
 test "a worse climb leaves the best one on record, and the ending leads to the next night" {
@@ -135,7 +136,7 @@ test "a save that's been tampered with goes only as far as the rules allow" {
   save_text = `{"current":"attic","attempts":{"night-1":{"words":["wake","zebra","little"]}}}`
   tab.store(:local, "progress", save_text)
   tab.reload()
-  expect score(tab) == "5 1 4"
+  expect score(tab) == Score { rows: 5, words: 1, par: 4, spools: 2 }
 }
 
 test "there's still a hint when the saved count is as high as it can go" {
@@ -143,7 +144,7 @@ test "there's still a hint when the saved count is as high as it can go" {
   tab.store(:local, "progress", `{"attempts":{"night-1":{"hints":4294967295}}}`)
   tab.reload()
   tab.click("Hint")
-  expect draft(tab) == "W" and playing.hints(tab) == "4294967295"
+  expect draft(tab) == "W" and score(tab).hints == 4294967295
 }
 
 test "keys that are pressed in a dialog don't reach the puppet" {
@@ -154,7 +155,7 @@ test "keys that are pressed in a dialog don't reach the puppet" {
   tab.press("escape")
   expect draft(tab) == "W"
   playing.climb(tab, "ake")
-  expect score(tab) == "5 1 4"
+  expect score(tab) == Score { rows: 5, words: 1, par: 4, spools: 2 }
 }
 
 test "today's wall is named for the date, and its verse climbs it" {
@@ -192,12 +193,12 @@ test "in a trap, a hint counts and says to undo, after which there is one" {
   return_to(tab, "2029-12-23", ["cow"])
   tab.click("Hint")
   expect playing.remark(tab) == "The puppet can't see a way up from here. Undo a word."
-  expect playing.hints(tab) == "1" and draft(tab) == ""
+  expect score(tab).hints == 1 and draft(tab) == ""
   tab.click("Undo word")
   tab.click("Hint")
-  expect playing.hints(tab) == "2" and draft(tab).size == 1
+  expect score(tab).hints == 2 and draft(tab).size == 1
   tab.click("Start over")
-  expect playing.hints(tab) == "0"
+  expect score(tab).hints == 0
 }
 
 test "a hint that sees no way up is counted in another tab too, and only once" {
@@ -206,9 +207,9 @@ test "a hint that sees no way up is counted in another tab too, and only once" {
   return_to(first, "2029-12-23", ["cow"])
   second = open_game()
   first.click("Hint")
-  expect playing.hints(second) == "1"
+  expect score(second).hints == 1
   second.click("Hint")
-  expect playing.hints(first) == "1" and playing.hints(second) == "1"
+  expect score(first).hints == 1 and score(second).hints == 1
 }
 
 type Step = hint | confirm | climb_on | undo | start_over | redo | reload | change_tab
@@ -271,7 +272,7 @@ test "whatever is done in two tabs, the star says whether Hint was pressed" {
 
     if climbed != before.0 or (before.1 and not was_pressed) { earlier[1 - turn].clear() }
     for i, tab_shown in tabs {
-      expect (playing.hints(tab_shown) != "0") == was_pressed
+      expect (score(tab_shown).hints != 0) == was_pressed
       expect tab_shown.texts(css(".climbed li")).join(" ") == verse[..climbed].join(" ")
       expect tab_shown.is_disabled("Redo") == earlier[i].is_empty()
     }
@@ -294,7 +295,7 @@ test "a word that's refused in an old tab doesn't erase the climb that another h
   playing.climb(current, "wake little")
   playing.climb(forgotten, "wak")
   current.reload()
-  expect score(current) == "1 2 4"
+  expect score(current) == Score { rows: 1, words: 2, par: 4, spools: 4 }
 }
 
 test "a hint in an old tab doesn't erase the climb that another has saved" {
@@ -303,10 +304,11 @@ test "a hint in an old tab doesn't erase the climb that another has saved" {
   playing.climb(current, "wake little")
   spell(current, "pu")
   forgotten.click("Hint")
-  expect score(forgotten) == "1 2 4" and draft(forgotten) == "P"
-  expect draft(current) == "PU" and playing.hints(current) == "1"
+  expect score(forgotten) == Score { rows: 1, words: 2, par: 4, hints: 1, spools: 4 }
+    and draft(forgotten) == "P"
+  expect draft(current) == "PU" and score(current).hints == 1
   current.reload()
-  expect score(current) == "1 2 4" and playing.hints(current) == "1"
+  expect score(current) == Score { rows: 1, words: 2, par: 4, hints: 1, spools: 4 }
 }
 
 test "a tab that slept through another's save can't erase it, whatever is done there" {
@@ -321,9 +323,9 @@ test "a tab that slept through another's save can't erase it, whatever is done t
     button => tab.click(button)
   }
 
-  expect score(tab) == "1 2 4" and playing.hints(tab) == "2"
+  expect score(tab) == Score { rows: 1, words: 2, par: 4, hints: 2, spools: 4 }
   tab.reload()
-  expect score(tab) == "1 2 4" and playing.hints(tab) == "2"
+  expect score(tab) == Score { rows: 1, words: 2, par: 4, hints: 2, spools: 4 }
 }
 
 test "a tab that slept through a fresh start can't confirm a word for the new climb" {
@@ -334,7 +336,7 @@ test "a tab that slept through a fresh start can't confirm a word for the new cl
   tab.store(:local, "progress", `{"attempts":{"night-1":{}}}`, is_heard: false)
   tab.click("Hint")
   expect playing.remark(tab) == "This climb has changed in another tab. Carry on from here."
-  expect draft(tab) == "" and playing.hints(tab) == "0"
+  expect draft(tab) == "" and score(tab).hints == 0
 }
 
 test "a climb goes on while storage is full, cleared or unreadable, and is saved once it can be" {
@@ -371,7 +373,8 @@ test "looking away from a climb and coming back changes nothing in it" {
   for (away, back) in detours {
     tab.click(away)
     tab.click(back)
-    expect draft(tab) == "PU" and score(tab) == "1 2 4" and playing.hints(tab) == "1"
+    expect draft(tab) == "PU"
+      and score(tab) == Score { rows: 1, words: 2, par: 4, hints: 1, spools: 4 }
   }
 }
 

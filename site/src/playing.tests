@@ -23,12 +23,16 @@ pub fn climb(tab: BrowserTab, words: Str) {
 pub fn draft(tab: BrowserTab) -> Text { tab.texts(css(".slots .filled b")).join("") }
 pub fn remark(tab: BrowserTab) -> Text { tab.texts(css(".remark")).join("") }
 
-// The rows to go, the words climbed and the par.
-pub fn score(tab: BrowserTab) -> Text { tab.texts(css(".score dd"))[..3].join(" ") }
+// `rows` are the rows to go, and `spools` are those taken.
+pub data Score { rows: Int, words: Int = 0, par: Int, hints: Int = 0, spools: Int = 0 }
 
-pub fn hints(tab: BrowserTab) -> Text { tab.texts(css(".score dd"))[3] }
-
-pub fn spools(tab: BrowserTab) -> Text { tab.texts(css(".score dd"))[4] }
+pub fn score(tab: BrowserTab) -> Score {
+  shown = tab.texts(css(".score dd"))
+  [rows, words, par, hints, spools] = shown.filter_map(text => text.cut(' ').0.to_int())
+    else panic("the score isn't five numbers: {shown.join(", ")}")
+  expect shown == ["{rows}", "{words}", "{par}", "{hints}", "{spools} of 4"]
+  Score { rows, words, par, hints, spools }
+}
 
 // In the keyboard's order.
 pub fn lit_keys(tab: BrowserTab) -> Text { tab.texts(css(".letter.lit")).join("") }

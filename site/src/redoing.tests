@@ -1,6 +1,6 @@
 // Redo, as the page shows it. The first night's wall is drawn in app.tests.
 import test_tabs { BrowserTab, css, open_blank_tab }
-import ./playing { choose_wall, climb, draft, hints, open_game, remark, score, spell, spools }
+import ./playing { Score, choose_wall, climb, draft, open_game, remark, score, spell }
 import ./rules/levels { nights }
 
 with test_tabs
@@ -20,9 +20,10 @@ test "undone words are climbed again, a press for each" {
   expect tab.is_disabled("Redo")
   for _ in 0..2 { tab.click("Undo word") }
   tab.click("Redo")
-  expect listed(tab) == "wake" and score(tab) == "5 1 4" and spools(tab) == "2 of 4"
+  expect listed(tab) == "wake" and score(tab) == Score { rows: 5, words: 1, par: 4, spools: 2 }
   tab.click("Redo")
-  expect listed(tab) == "wake little" and score(tab) == "1 2 4" and spools(tab) == "4 of 4"
+  expect listed(tab) == "wake little"
+    and score(tab) == Score { rows: 1, words: 2, par: 4, spools: 4 }
   expect tab.texts(css(".slots [aria-current] small")) == ["left foot"] and tab.is_disabled("Redo")
 }
 
@@ -34,9 +35,11 @@ test "a dropped climb comes back in one press, and then the word undone before i
   tab.click("Undo word")
   drop_climb(tab)
   tab.click("Redo")
-  expect listed(tab) == "she fell asleep" and score(tab) == "27 3 15" and spools(tab) == "1 of 4"
+  expect listed(tab) == "she fell asleep"
+    and score(tab) == Score { rows: 27, words: 3, par: 15, spools: 1 }
   tab.click("Redo")
-  expect listed(tab) == "she fell asleep with" and score(tab) == "25 4 15"
+  expect listed(tab) == "she fell asleep with"
+    and score(tab) == Score { rows: 25, words: 4, par: 15, spools: 1 }
   expect tab.is_disabled("Redo")
   tab.reload()
   expect listed(tab) == "she fell asleep with"
@@ -114,7 +117,7 @@ test "only the tab that undid a word can redo it, and both show the result" {
   expect second.is_disabled("Redo")
   first.click("Redo")
   for tab in [first, second] {
-    expect listed(tab) == "wake little" and spools(tab) == "4 of 4"
+    expect listed(tab) == "wake little" and score(tab).spools == 4
   }
 }
 
@@ -124,9 +127,9 @@ test "a hinted climb comes back with its hints, and still misses the star" {
   for _ in 0..2 { tab.click("Hint") }
   climb(tab, "ke little puppet")
   drop_climb(tab)
-  expect hints(tab) == "0"
+  expect score(tab).hints == 0
   tab.click("Redo")
-  expect hints(tab) == "2" and tab.texts(css(".stars li:not(.earned) span")) == ["No hints"]
+  expect score(tab).hints == 2 and tab.texts(css(".stars li:not(.earned) span")) == ["No hints"]
   tab.click(css(".wall-name"))
   expect tab.texts(css(".record"))[0] == "★★☆ 3 words"
 }
@@ -140,9 +143,9 @@ test "Redo keeps the hints that have been counted since, in any tab" {
   first.click("Start over")
   for _ in 0..2 { second.click("Hint") }
   first.click("Redo")
-  expect listed(first) == "" and hints(first) == "3"
+  expect listed(first) == "" and score(first).hints == 3
   first.click("Redo")
-  for tab in [first, second] { expect listed(tab) == "wake" and hints(tab) == "3" }
+  for tab in [first, second] { expect listed(tab) == "wake" and score(tab).hints == 3 }
 }
 
 test "there's nothing to redo once another tab has changed the words" {
@@ -161,7 +164,7 @@ test "hinted words can't be redone once another tab has cleared their count" {
   climb(first, "ake")
   first.click("Undo word")
   second.click("Start over")
-  expect hints(first) == "0" and first.is_disabled("Redo")
+  expect score(first).hints == 0 and first.is_disabled("Redo")
 }
 
 test "a climb on another wall, in another tab, leaves Redo alone" {
@@ -184,9 +187,9 @@ test "a tab that slept through another's save can't erase it by Redo, or redo a 
   tab.store(:local, "progress", newer, is_heard: false)
   tab.click(each("Redo", "Undo word", "Start over"))
   expect remark(tab) == "This climb has changed in another tab. Carry on from here."
-  expect listed(tab) == "wake little" and hints(tab) == "2" and tab.is_disabled("Redo")
+  expect listed(tab) == "wake little" and score(tab).hints == 2 and tab.is_disabled("Redo")
   tab.reload()
-  expect listed(tab) == "wake little" and hints(tab) == "2"
+  expect listed(tab) == "wake little" and score(tab).hints == 2
 }
 
 // A touch screen gets larger text, and the last night's verse makes the tallest ending.

@@ -1,7 +1,7 @@
 // Which of the earlier days' walls there's a way back to.
 import clock { FakeClock }
 import test_tabs { BrowserTab, css, wait }
-import ./playing { choose_wall, climb, hints, open_game, score, spell }
+import ./playing { Score, choose_wall, climb, open_game, score, spell }
 
 // It's five to midnight, on 2027-01-07.
 with test_tabs, Clock = FakeClock { ms: 1_799_366_100_000 }
@@ -26,14 +26,14 @@ test "an earlier day's wall stays in the list when its only word is dropped" {
   tab = open_game()
   choose_wall(tab, "2027-01-07")
   climb(tab, "clever")
-  expect score(tab).starts_with("18 1 ")
+  expect score(tab) is Score { rows: 18, words: 1, .. }
   come_back_next_day(tab)
   tab.click(each("Start over", "Undo word"))
   choose_wall(tab, "The Floor")
   tab.reload()
   expect daily_walls(tab) == ["2027-01-08: Not climbed", "2027-01-07: Not climbed"]
   choose_wall(tab, "2027-01-07")
-  expect score(tab).starts_with("21 0 ") and hints(tab) == "0"
+  expect score(tab) == Score { rows: 21, par: 9 }
 }
 
 test "a wall that was only typed on goes when its day ends, even if the word was refused" {
@@ -56,7 +56,7 @@ test "a wall where Hint was pressed stays in the list, with its count" {
   come_back_next_day(tab)
   expect daily_walls(tab) == ["2027-01-08: Not climbed", "2027-01-07: Not climbed"]
   choose_wall(tab, "2027-01-07")
-  expect hints(tab) == "1"
+  expect score(tab).hints == 1
 }
 
 test "a wall that the older page dropped from the list comes back, in its place" {

@@ -1,7 +1,7 @@
 // What Start over does to the other tabs on a wall.
 import random
 import test_tabs { BrowserTab, css, open_tab }
-import ./playing { choose_wall, climb, draft, hints, open_game, remark, score, spell }
+import ./playing { Score, choose_wall, climb, draft, open_game, remark, score, spell }
 
 with test_tabs
 
@@ -9,18 +9,18 @@ test "Start over clears the word that Hint spelled in another tab, and its answe
   set_time_limit(2m)
   (first, second) = (open_game(), open_game())
   for _ in 0..5 { first.click("Hint") }
-  expect draft(first) == "WAKE" and hints(first) == "4"
+  expect draft(first) == "WAKE" and score(first).hints == 4
   expect remark(first) == "WAKE leads to the top. Press Climb."
   second.click("Start over")
   for tab in [first, second] {
-    expect draft(tab) == "" and hints(tab) == "0"
+    expect draft(tab) == "" and score(tab).hints == 0
     expect remark(tab) == "Spell a word from the lit pegs to climb. Try WAKE."
   }
 
   first.press("enter")
-  expect score(first) == "6 0 4"
+  expect score(first) == Score { rows: 6, par: 4 }
   second.click("Redo")
-  for tab in [first, second] { expect draft(tab) == "" and hints(tab) == "4" }
+  for tab in [first, second] { expect draft(tab) == "" and score(tab).hints == 4 }
 }
 
 test "a draft outlasts another tab's Hint, and its Start over on another wall" {
@@ -28,11 +28,13 @@ test "a draft outlasts another tab's Hint, and its Start over on another wall" {
   (first, second) = (open_game(), open_game())
   spell(first, "wa")
   second.click("Hint")
-  expect draft(first) == "WA" and hints(first) == "1"
+  expect draft(first) == "WA" and score(first).hints == 1
   choose_wall(second, "The Paint Shelf")
   climb(second, "your")
   second.click("Start over")
-  expect score(second) == "16 0 8" and draft(first) == "WA" and hints(first) == "1"
+  expect score(second) == Score { rows: 16, par: 8 }
+    and draft(first) == "WA"
+    and score(first).hints == 1
 }
 
 type Step = hint | climb_on | undo | start_over | redo | visit_another_wall
@@ -95,7 +97,7 @@ fn expect_draft_to_follow(tab: BrowserTab, other: BrowserTab, is_hinted: Bool, s
   }
 
   pass_save(other, tab)
-  expect hints(tab) == hints(other) and climbed(tab) == climbed(other)
+  expect score(tab).hints == score(other).hints and climbed(tab) == climbed(other)
   if has_started_over or climbed(other) != words {
     expect draft(tab) == "" and not remark(tab).ends_with("Press Climb.")
   } else {
@@ -131,7 +133,7 @@ test "Start over in a tab that has the older page clears the draft too, and its 
   tab = open_game()
   for button in ["Hint", "Start over", "Hint"] { tab.click(button) }
   tab.store(:local, "progress", `{"attempts":{"night-1":{"words":[],"hints":2}}}`)
-  expect draft(tab) == "W" and hints(tab) == "2"
+  expect draft(tab) == "W" and score(tab).hints == 2
   tab.store(:local, "progress", `{"attempts":{"night-1":{"words":[],"hints":0}}}`)
-  expect draft(tab) == "" and hints(tab) == "0"
+  expect draft(tab) == "" and score(tab).hints == 0
 }
