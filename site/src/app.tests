@@ -1,5 +1,7 @@
 import test_tabs { css }
-import ./playing { Score, climb, draft, lit_keys, open_game, remark, return_to, score, spell }
+import ./playing {
+  Score, climb, climbed, draft, drop_climb, lit_keys, open_game, remark, return_to, score, spell,
+}
 
 with test_tabs
 
@@ -28,7 +30,7 @@ test "a word is previewed as it's typed, and climbed at Enter" {
   tab.press("enter")
   tab.press("enter")
   expect draft(tab) == "" and score(tab) == Score { rows: 5, words: 1, par: 4, spools: 2 }
-  expect tab.texts(css(".climbed li")) == ["wake"]
+  expect climbed(tab) == "wake"
 }
 
 test "the keys in reach are enabled, and those that lead to a word are lit" {
@@ -48,7 +50,7 @@ test "no key is lit toward an unsuggested word, which can still be typed and cli
   spell(tab, "in")
   expect remark(tab) == "CRETIN gains no height."
   tab.press("enter")
-  expect tab.texts(css(".climbed li")) == ["cretin"]
+  expect climbed(tab) == "cretin"
 }
 
 test "a word that only an unsuggested one goes on from is previewed, with nothing lit" {
@@ -68,7 +70,7 @@ test "where every playable word is unsuggested, nothing is lit and the page says
   tab = open_game()
   return_to(tab, "night-4", [])
   climb(tab, "disc mete")
-  expect tab.texts(css(".climbed li")) == ["disc", "mete"]
+  expect climbed(tab) == "disc mete"
   expect lit_keys(tab) == "" and tab.name_of(css("canvas")).ends_with("Lit pegs: none.")
   expect remark(tab) == "No letter is lit here. Undo a word."
   climb(tab, "pimp")
@@ -83,7 +85,7 @@ test "a slur isn't lit beside a plain word, and a saved climb that has it comes 
   spell(tab, "midge")
   expect lit_keys(tab) == "S"
   return_to(tab, "2027-03-16", ["seem", "midgets"])
-  expect tab.texts(css(".climbed li")) == ["seem", "midgets"]
+  expect climbed(tab) == "seem midgets"
 }
 
 test "after clicking the keys, Enter climbs and doesn't press the last key again" {
@@ -143,7 +145,7 @@ test "a word is accepted though only dead ends can follow it, and the page says 
   tab = open_game()
   return_to(tab, "2027-07-06", [])
   climb(tab, "dig")
-  expect tab.texts(css(".climbed li")) == ["dig"]
+  expect climbed(tab) == "dig"
   expect remark(tab) == "Every word from here is a dead end. Undo a word."
 }
 
@@ -184,8 +186,7 @@ test "words can be undone one at a time, or all at once" {
   tab.click("Start over")
   tab.click("Keep climbing")
   expect score(tab) == Score { rows: 1, words: 2, par: 4, spools: 4 }
-  tab.click("Start over")
-  tab.click("Drop")
+  drop_climb(tab)
   expect score(tab) == Score { rows: 6, par: 4 } and tab.is_disabled("Undo word")
 }
 

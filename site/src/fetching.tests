@@ -1,7 +1,8 @@
 // The spools, as the page shows them. The first night's wall is drawn in app.tests.
 import test_tabs { BrowserTab, css }
 import ./playing {
-  Score, choose_wall, climb, draft, glowing, open_game, remark, return_to, score, spell,
+  Score, choose_wall, climb, climbed, draft, drop_climb, glowing, listed_walls, open_game, remark,
+  return_to, score, spell,
 }
 
 with test_tabs
@@ -30,7 +31,7 @@ test "the glow narrows with the draft, and a limb takes nothing from another's p
   spell(tab, "awe")
   expect remark(tab) == "AWE climbs 1 row." and glowing(tab) == ""
   tab.press("enter")
-  expect tab.texts(css(".climbed li")) == ["awe"] and score(tab).spools == 0
+  expect climbed(tab) == "awe" and score(tab).spools == 0
 }
 
 test "spools count once they're climbed, in every tab, until their words are undone" {
@@ -87,36 +88,27 @@ test "off the verse, hints spell a word that takes the glowing spool" {
   expect score(tab).spools == 1
 }
 
-// What the list of walls says under the first night's name.
-fn first_record(tab: BrowserTab) -> Text {
-  tab.click(css(".wall-name"))
-  lines = tab.texts(css(".walls li:first-child span"))
-  tab.click("Close")
-  lines.join(", ")
-}
-
 fn ending(tab: BrowserTab) -> List<Text> { tab.texts(css(".ending .haul strong")) }
 
 test "the list keeps the most spools of any finish, beside the best stars and words" {
   set_time_limit(2m)
   tab = open_game()
   climb(tab, "wake little")
-  expect first_record(tab) == "Partway up"
+  expect listed_walls(tab)[0] == "The Floor: Partway up"
   climb(tab, "puppet")
   expect ending(tab) == ["4 of 4 spools"]
   expect tab.texts(css(".haul")) == ["4 of 4 spools · The maker wakes: “Welcome home!”"]
   expect tab.name_of(css("canvas")).ends_with("beside its maker, who wakes and greets it.")
-  tab.click("Start over")
-  tab.click("Drop")
+  drop_climb(tab)
   climb(tab, "ripe tapir")
   expect ending(tab) == ["0 of 4 spools"]
   expect tab.texts(css(".haul")) == ["0 of 4 spools · The maker sleeps on."]
   expect tab.name_of(css("canvas")).contains("who sleeps on. The left foot's spool, on K")
   tab.click("Copy result")
   expect tab.copied()?.ends_with("\n★★★ 2 words, par 4, 0 of 4 spools") == true
-  expect first_record(tab) == "★★★ 2 words, 4 of 4 spools"
+  expect listed_walls(tab)[0] == "The Floor: ★★★ 2 words, 4 of 4 spools"
   tab.reload()
-  expect first_record(tab) == "★★★ 2 words, 4 of 4 spools"
+  expect listed_walls(tab)[0] == "The Floor: ★★★ 2 words, 4 of 4 spools"
 }
 
 test "spools that were taken and never brought home set no record" {
@@ -125,7 +117,7 @@ test "spools that were taken and never brought home set no record" {
   climb(tab, "wake")
   tab.click("Undo word")
   climb(tab, "ripe tapir")
-  expect first_record(tab) == "★★★ 2 words, 0 of 4 spools"
+  expect listed_walls(tab)[0] == "The Floor: ★★★ 2 words, 0 of 4 spools"
 }
 
 // As the page saved it before there were spools.
@@ -144,10 +136,10 @@ test "an older save opens with its spools, and its result gains them once that w
   tab.store(:local, "progress", old_save("night-7"), is_heard: false)
   tab.reload()
   expect score(tab) == Score { rows: 25, words: 4, par: 15, spools: 1 }
-  expect first_record(tab) == "★★★ 2 words"
+  expect listed_walls(tab)[0] == "The Floor: ★★★ 2 words"
   choose_wall(tab, "The Floor")
   expect ending(tab) == ["2 of 4 spools"]
-  expect first_record(tab) == "★★★ 2 words, 2 of 4 spools"
+  expect listed_walls(tab)[0] == "The Floor: ★★★ 2 words, 2 of 4 spools"
 }
 
 test "an older finish that the page opens on is recorded before it can be undone" {
@@ -157,7 +149,7 @@ test "an older finish that the page opens on is recorded before it can be undone
   tab.reload()
   tab.click("Undo word")
   tab.reload()
-  expect first_record(tab) == "★★★ 2 words, 2 of 4 spools"
+  expect listed_walls(tab)[0] == "The Floor: ★★★ 2 words, 2 of 4 spools"
 }
 
 test "a save from a tab that knows nothing of spools changes the count, but not the record" {
@@ -165,7 +157,8 @@ test "a save from a tab that knows nothing of spools changes the count, but not 
   tab = open_game()
   climb(tab, "wake little puppet")
   tab.store(:local, "progress", old_save("night-1"))
-  expect ending(tab) == ["2 of 4 spools"] and first_record(tab) == "★★★ 2 words, 4 of 4 spools"
+  expect ending(tab) == ["2 of 4 spools"]
+    and listed_walls(tab)[0] == "The Floor: ★★★ 2 words, 4 of 4 spools"
 }
 
 test "a finish that's refused in a tab that slept sets no record" {
@@ -175,5 +168,5 @@ test "a finish that's refused in a tab that slept sets no record" {
   newer = `{"attempts":{"night-1":{}},"bests":{"night-1":{"stars":1,"words":9}}}`
   tab.store(:local, "progress", newer, is_heard: false)
   climb(tab, "puppet")
-  expect score(tab).spools == 0 and first_record(tab) == "★☆☆ 9 words"
+  expect score(tab).spools == 0 and listed_walls(tab)[0] == "The Floor: ★☆☆ 9 words"
 }

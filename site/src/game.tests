@@ -2,7 +2,9 @@ import json
 import random
 import test_tabs { BrowserTab, css, open_blank_tab, wait }
 import time
-import ./playing { Score, choose_wall, draft, open_game, return_to, score, spell }
+import ./playing {
+  Score, choose_wall, climbed, draft, drop_climb, listed_walls, open_game, return_to, score, spell,
+}
 
 with test_tabs
 
@@ -80,13 +82,6 @@ test "the ending gives the stars and the verse, and a result to copy" {
     == "The Marionette Climbs, Night 1: The Floor\n★★★ 3 words, par 4, 4 of 4 spools"
 }
 
-fn wall_records(tab: BrowserTab) -> List<Text> {
-  tab.click(css(".wall-name"))
-  listed = tab.texts(css(".record"))
-  tab.click("Close")
-  listed
-}
-
 test "a climb and its hints outlast a reload, and a visit to another wall" {
   set_time_limit(2m)
   tab = open_game()
@@ -97,7 +92,7 @@ test "a climb and its hints outlast a reload, and a visit to another wall" {
   expect score(tab) == Score { rows: 16, par: 8 } and draft(tab) == ""
   tab.reload()
   expect tab.is_visible("Night 2 · The Paint Shelf")
-  expect wall_records(tab)[..2] == ["Partway up", "Not climbed"]
+  expect listed_walls(tab)[..2] == ["The Floor: Partway up", "The Paint Shelf: Not climbed"]
   choose_wall(tab, "The Floor")
   tab.click("Hint")
   tab.reload()
@@ -111,14 +106,14 @@ test "a worse climb leaves the best one on record, and the ending leads to the n
   set_time_limit(2m)
   tab = open_game()
   playing.climb(tab, "wake little puppet")
-  tab.click("Start over")
-  tab.click("Drop")
+  drop_climb(tab)
   tab.click("Hint")
   playing.climb(tab, "ake little puppet")
   expect tab.count(css(".earned")) == 2
   tab.click("Next night")
   expect tab.is_visible("Night 2 · The Paint Shelf")
-  expect wall_records(tab)[..2] == ["★★★ 3 words", "Not climbed"]
+  expect listed_walls(tab)[..2]
+    == ["The Floor: ★★★ 3 words, 4 of 4 spools", "The Paint Shelf: Not climbed"]
 }
 
 test "two tabs on different walls don't lose each other's progress" {
@@ -128,7 +123,8 @@ test "two tabs on different walls don't lose each other's progress" {
   playing.climb(first, "wake little puppet")
   playing.climb(second, "your")
   expect first.is_visible("Home in 3 words")
-  expect wall_records(first)[..2] == ["★★★ 3 words", "Partway up"]
+  expect listed_walls(first)[..2]
+    == ["The Floor: ★★★ 3 words, 4 of 4 spools", "The Paint Shelf: Partway up"]
 }
 
 test "a save that's been tampered with goes only as far as the rules allow" {
@@ -183,7 +179,7 @@ test "a saved climb over the spare pegs comes back whole, on every night and som
     }
 
     return_to(tab, id, wandering.words())
-    expect tab.texts(css(".climbed li")) == wandering.words()
+    expect climbed(tab) == wandering.words().join(" ")
   }
 }
 
@@ -227,40 +223,39 @@ test "whatever is done in two tabs, the star says whether Hint was pressed" {
   // Few shuffles have anything to redo when they come to it, so the last four were picked for that.
   steps = shuffled_steps(each(1, 2, 3, 4, 54, 74, 143, 211))
   (verse, tabs) = (["wake", "little", "puppet"], [open_game(), open_game()])
-  var turn = 0, climbed = 0, was_pressed = false
+  var turn = 0, words = 0, was_pressed = false
 
   // For each tab, how things stood before each press that Redo can take back.
   var earlier = List.filled(2, List<(Int, Bool)>())
   for step in steps {
     tab = tabs[turn]
-    before = (climbed, was_pressed)
+    before = (words, was_pressed)
     match step {
       :hint | :confirm => {
-        if step == :confirm { respell(tab, verse[climbed]) }
+        if step == :confirm { respell(tab, verse[words]) }
         tab.click("Hint")
         was_pressed = true
       }
-      :climb_on => if climbed < 2 {
-        respell(tab, verse[climbed])
+      :climb_on => if words < 2 {
+        respell(tab, verse[words])
         tab.press("enter")
-        climbed += 1
+        words += 1
         earlier[turn].clear()
       }
-      :undo => if climbed > 0 {
+      :undo => if words > 0 {
         tab.click("Undo word")
-        climbed -= 1
+        words -= 1
         earlier[turn].push(before)
       }
-      :start_over => if climbed > 0 or was_pressed {
-        tab.click("Start over")
-        if climbed > 1 { tab.click("Drop") }
-        climbed = 0
+      :start_over => if words > 0 or was_pressed {
+        if words > 1 { drop_climb(tab) } else { tab.click("Start over") }
+        words = 0
         was_pressed = false
         earlier[turn].push(before)
       }
-      :redo => if earlier[turn].pop() is some((words, had_hint)) {
+      :redo => if earlier[turn].pop() is some((had_words, had_hint)) {
         tab.click("Redo")
-        climbed = words
+        words = had_words
         was_pressed = was_pressed or had_hint
       }
       :reload => {
@@ -270,18 +265,19 @@ test "whatever is done in two tabs, the star says whether Hint was pressed" {
       :change_tab => turn = 1 - turn
     }
 
-    if climbed != before.0 or (before.1 and not was_pressed) { earlier[1 - turn].clear() }
+    if words != before.0 or (before.1 and not was_pressed) { earlier[1 - turn].clear() }
     for i, tab_shown in tabs {
       expect (score(tab_shown).hints != 0) == was_pressed
-      expect tab_shown.texts(css(".climbed li")).join(" ") == verse[..climbed].join(" ")
+      expect climbed(tab_shown) == verse[..words].join(" ")
       expect tab_shown.is_disabled("Redo") == earlier[i].is_empty()
     }
   }
 
   tabs[turn].press("escape")
-  playing.climb(tabs[turn], verse[climbed..].join(" "))
+  playing.climb(tabs[turn], verse[words..].join(" "))
   expect tabs[turn].texts(css(".earned span")).has("No hints") == not was_pressed
-  expect wall_records(tabs[turn])[0] == if was_pressed { "★★☆ 3 words" } else { "★★★ 3 words" }
+  stars = if was_pressed { "★★☆" } else { "★★★" }
+  expect listed_walls(tabs[turn])[0] == "The Floor: {stars} 3 words, 4 of 4 spools"
 }
 
 fn respell(tab: BrowserTab, word: Str) {
@@ -354,7 +350,7 @@ test "a climb goes on while storage is full, cleared or unreadable, and is saved
   tab.set_storage_full(false)
   playing.climb(tab, "mine")
   tab.reload()
-  expect tab.texts(css(".climbed li")) == ["ace", "mine"]
+  expect climbed(tab) == "ace mine"
 }
 
 test "looking away from a climb and coming back changes nothing in it" {
@@ -401,10 +397,11 @@ test "a daily wall that was left partway up can still be finished the next day" 
   playing.climb(tab, verse[0])
   pass_midnight(tab)
   choose_wall(tab, "2027-03-01")
-  expect wall_records(tab)[7..] == ["Not climbed", "Partway up"]
+  expect listed_walls(tab)[7..] == ["2027-03-01: Not climbed", "2027-02-28: Partway up"]
   choose_wall(tab, "2027-02-28")
   playing.climb(tab, verse[1..].join(" "))
-  expect wall_records(tab)[7..] == ["Not climbed", "★★★ 6 words"]
+  expect listed_walls(tab)[7..]
+    == ["2027-03-01: Not climbed", "2027-02-28: ★★★ 6 words, 4 of 4 spools"]
 }
 
 test "every screen that's left open overnight leads to the new day's wall" {

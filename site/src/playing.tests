@@ -20,6 +20,15 @@ pub fn climb(tab: BrowserTab, words: Str) {
   }
 }
 
+// Presses Start over, and agrees when it asks, as it does for a climb of two words or more.
+pub fn drop_climb(tab: BrowserTab) {
+  tab.click("Start over")
+  tab.click("Drop")
+}
+
+// The words that have been climbed, with spaces between them.
+pub fn climbed(tab: BrowserTab) -> Text { tab.texts(css(".climbed li")).join(" ") }
+
 pub fn draft(tab: BrowserTab) -> Text { tab.texts(css(".slots .filled b")).join("") }
 pub fn remark(tab: BrowserTab) -> Text { tab.texts(css(".remark")).join("") }
 
@@ -56,4 +65,16 @@ pub fn glowing(tab: BrowserTab) -> Text {
 pub fn choose_wall(tab: BrowserTab, title: Str) {
   tab.click(css(".wall-name"))
   tab.click(css(".walls strong", text: title))
+}
+
+// The list of walls, with a line for each, such as "The Floor: ★★★ 3 words, 4 of 4 spools".
+pub fn listed_walls(tab: BrowserTab) -> List<Text> {
+  tab.click(css(".wall-name"))
+  var lines = List<Text>()
+  for i, title in tab.texts(css(".walls strong")) {
+    lines.push("{title}: {tab.texts(css(".walls li:nth-child({i + 1}) span")).join(", ")}")
+  }
+
+  tab.click("Close")
+  lines
 }

@@ -1,16 +1,12 @@
 // Redo, as the page shows it. The first night's wall is drawn in app.tests.
 import test_tabs { BrowserTab, css, open_blank_tab }
-import ./playing { Score, choose_wall, climb, draft, open_game, remark, score, spell }
+import ./playing {
+  Score, choose_wall, climb, climbed, draft, drop_climb, listed_walls, open_game, remark, score,
+  spell,
+}
 import ./rules/levels { nights }
 
 with test_tabs
-
-fn listed(tab: BrowserTab) -> Text { tab.texts(css(".climbed li")).join(" ") }
-
-fn drop_climb(tab: BrowserTab) {
-  tab.click("Start over")
-  tab.click("Drop")
-}
 
 test "undone words are climbed again, a press for each" {
   set_time_limit(2m)
@@ -20,9 +16,9 @@ test "undone words are climbed again, a press for each" {
   expect tab.is_disabled("Redo")
   for _ in 0..2 { tab.click("Undo word") }
   tab.click("Redo")
-  expect listed(tab) == "wake" and score(tab) == Score { rows: 5, words: 1, par: 4, spools: 2 }
+  expect climbed(tab) == "wake" and score(tab) == Score { rows: 5, words: 1, par: 4, spools: 2 }
   tab.click("Redo")
-  expect listed(tab) == "wake little"
+  expect climbed(tab) == "wake little"
     and score(tab) == Score { rows: 1, words: 2, par: 4, spools: 4 }
   expect tab.texts(css(".slots [aria-current] small")) == ["left foot"] and tab.is_disabled("Redo")
 }
@@ -35,14 +31,14 @@ test "a dropped climb comes back in one press, and then the word undone before i
   tab.click("Undo word")
   drop_climb(tab)
   tab.click("Redo")
-  expect listed(tab) == "she fell asleep"
+  expect climbed(tab) == "she fell asleep"
     and score(tab) == Score { rows: 27, words: 3, par: 15, spools: 1 }
   tab.click("Redo")
-  expect listed(tab) == "she fell asleep with"
+  expect climbed(tab) == "she fell asleep with"
     and score(tab) == Score { rows: 25, words: 4, par: 15, spools: 1 }
   expect tab.is_disabled("Redo")
   tab.reload()
-  expect listed(tab) == "she fell asleep with"
+  expect climbed(tab) == "she fell asleep with"
 }
 
 test "Redo outlasts typing, deleting, a refused word and a declined Start over, and clears a draft" {
@@ -60,10 +56,10 @@ test "Redo outlasts typing, deleting, a refused word and a declined Start over, 
   climb(tab, "di")
   expect remark(tab) == "A word needs at least 3 letters." and draft(tab) == "DI"
   tab.click("Redo")
-  expect listed(tab) == "wake little" and draft(tab) == ""
+  expect climbed(tab) == "wake little" and draft(tab) == ""
   expect remark(tab) == "Pick a lit letter for the left foot."
   tab.click("Redo")
-  expect listed(tab) == "wake little puppet" and tab.is_disabled("Redo")
+  expect climbed(tab) == "wake little puppet" and tab.is_disabled("Redo")
 }
 
 test "climbing a word leaves nothing to redo" {
@@ -76,7 +72,7 @@ test "climbing a word leaves nothing to redo" {
   expect tab.is_disabled("Redo")
   tab.click("Undo word")
   tab.click("Redo")
-  expect listed(tab) == "wake doe" and tab.is_disabled("Redo")
+  expect climbed(tab) == "wake doe" and tab.is_disabled("Redo")
 }
 
 test "a Redo that brings the puppet home shows the ending" {
@@ -117,7 +113,7 @@ test "only the tab that undid a word can redo it, and both show the result" {
   expect second.is_disabled("Redo")
   first.click("Redo")
   for tab in [first, second] {
-    expect listed(tab) == "wake little" and score(tab).spools == 4
+    expect climbed(tab) == "wake little" and score(tab).spools == 4
   }
 }
 
@@ -130,8 +126,7 @@ test "a hinted climb comes back with its hints, and still misses the star" {
   expect score(tab).hints == 0
   tab.click("Redo")
   expect score(tab).hints == 2 and tab.texts(css(".stars li:not(.earned) span")) == ["No hints"]
-  tab.click(css(".wall-name"))
-  expect tab.texts(css(".record"))[0] == "★★☆ 3 words"
+  expect listed_walls(tab)[0] == "The Floor: ★★☆ 3 words, 4 of 4 spools"
 }
 
 test "Redo keeps the hints that have been counted since, in any tab" {
@@ -143,9 +138,9 @@ test "Redo keeps the hints that have been counted since, in any tab" {
   first.click("Start over")
   for _ in 0..2 { second.click("Hint") }
   first.click("Redo")
-  expect listed(first) == "" and score(first).hints == 3
+  expect climbed(first) == "" and score(first).hints == 3
   first.click("Redo")
-  for tab in [first, second] { expect listed(tab) == "wake" and score(tab).hints == 3 }
+  for tab in [first, second] { expect climbed(tab) == "wake" and score(tab).hints == 3 }
 }
 
 test "there's nothing to redo once another tab has changed the words" {
@@ -175,7 +170,7 @@ test "a climb on another wall, in another tab, leaves Redo alone" {
   choose_wall(second, "The Paint Shelf")
   climb(second, "your")
   first.click("Redo")
-  expect listed(first) == "wake" and listed(second) == "your"
+  expect climbed(first) == "wake" and climbed(second) == "your"
 }
 
 test "a tab that slept through another's save can't erase it by Redo, or redo a refused press" {
@@ -187,9 +182,9 @@ test "a tab that slept through another's save can't erase it by Redo, or redo a 
   tab.store(:local, "progress", newer, is_heard: false)
   tab.click(each("Redo", "Undo word", "Start over"))
   expect remark(tab) == "This climb has changed in another tab. Carry on from here."
-  expect listed(tab) == "wake little" and score(tab).hints == 2 and tab.is_disabled("Redo")
+  expect climbed(tab) == "wake little" and score(tab).hints == 2 and tab.is_disabled("Redo")
   tab.reload()
-  expect listed(tab) == "wake little" and score(tab).hints == 2
+  expect climbed(tab) == "wake little" and score(tab).hints == 2
 }
 
 // A touch screen gets larger text, and the last night's verse makes the tallest ending.

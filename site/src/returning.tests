@@ -1,7 +1,7 @@
 // Which of the earlier days' walls there's a way back to.
 import clock { FakeClock }
 import test_tabs { BrowserTab, css, wait }
-import ./playing { Score, choose_wall, climb, open_game, score, spell }
+import ./playing { Score, choose_wall, climb, listed_walls, open_game, score, spell }
 
 // It's five to midnight, on 2027-01-07.
 with test_tabs, Clock = FakeClock { ms: 1_799_366_100_000 }
@@ -11,14 +11,6 @@ fn come_back_next_day(tab: BrowserTab) {
   wait(5m)
   tab.show()
   tab.reload()
-}
-
-// What the list shows after the seven nights.
-fn daily_walls(tab: BrowserTab) -> List<Text> {
-  tab.click(css(".wall-name"))
-  (titles, records) = (tab.texts(css(".walls strong")), tab.texts(css(".record")))
-  tab.click("Close")
-  List.filled_by(titles.size, i => "{titles[i]}: {records[i]}")[7..]
 }
 
 test "an earlier day's wall stays in the list when its only word is dropped" {
@@ -31,7 +23,7 @@ test "an earlier day's wall stays in the list when its only word is dropped" {
   tab.click(each("Start over", "Undo word"))
   choose_wall(tab, "The Floor")
   tab.reload()
-  expect daily_walls(tab) == ["2027-01-08: Not climbed", "2027-01-07: Not climbed"]
+  expect listed_walls(tab)[7..] == ["2027-01-08: Not climbed", "2027-01-07: Not climbed"]
   choose_wall(tab, "2027-01-07")
   expect score(tab) == Score { rows: 21, par: 9 }
 }
@@ -44,7 +36,7 @@ test "a wall that was only typed on goes when its day ends, even if the word was
   if each(false, true) { tab.press("enter") }
   choose_wall(tab, "The Floor")
   come_back_next_day(tab)
-  expect daily_walls(tab) == ["2027-01-08: Not climbed"]
+  expect listed_walls(tab)[7..] == ["2027-01-08: Not climbed"]
 }
 
 test "a wall where Hint was pressed stays in the list, with its count" {
@@ -54,7 +46,7 @@ test "a wall where Hint was pressed stays in the list, with its count" {
   tab.click("Hint")
   choose_wall(tab, "The Floor")
   come_back_next_day(tab)
-  expect daily_walls(tab) == ["2027-01-08: Not climbed", "2027-01-07: Not climbed"]
+  expect listed_walls(tab)[7..] == ["2027-01-08: Not climbed", "2027-01-07: Not climbed"]
   choose_wall(tab, "2027-01-07")
   expect score(tab).hints == 1
 }
@@ -65,6 +57,6 @@ test "a wall that the older page dropped from the list comes back, in its place"
   attempts = `"2027-01-05":{"words":[],"hints":0},"2027-01-06":{"words":["any"],"hints":0}`
   tab.store(:local, "progress", "\{\"attempts\":\{{attempts}\}\}")
   tab.reload()
-  expect daily_walls(tab)
+  expect listed_walls(tab)[7..]
     == ["2027-01-07: Not climbed", "2027-01-06: Partway up", "2027-01-05: Not climbed"]
 }

@@ -1,5 +1,5 @@
 import test_tabs { BrowserTab, css, open_blank_tab, wait }
-import ./playing { climb, draft, open_game, remark, spell }
+import ./playing { choose_wall, climb, draft, open_game, remark, spell }
 import ./rules/levels
 import ./rules/pose { Limb, Pose, Spot }
 import ./rules/sketches
@@ -210,8 +210,7 @@ test "with reduced motion, the puppet is on its pegs at once" {
 test "a tall wall can be dragged to see the bench, and typing returns to the puppet" {
   tab = open_game()
   tab.set_reduced_motion(true)
-  tab.click(css(".wall-name"))
-  tab.click(css(".walls strong", text: "The Paint Shelf"))
+  choose_wall(tab, "The Paint Shelf")
   height = tab.bounding_box(css("canvas")).height
   for _ in 0..2 {
     wait(500ms)

@@ -1,7 +1,7 @@
 // What Start over does to the other tabs on a wall.
 import random
 import test_tabs { BrowserTab, css, open_tab }
-import ./playing { Score, choose_wall, climb, draft, open_game, remark, score, spell }
+import ./playing { Score, choose_wall, climb, climbed, draft, open_game, remark, score, spell }
 
 with test_tabs
 
@@ -50,8 +50,6 @@ fn pass_save(from: BrowserTab, to: BrowserTab) {
   to.store(:local, "progress", from.stored(:local, "progress"))
 }
 
-fn climbed(tab: BrowserTab) -> Int { tab.count(css(".climbed li")) }
-
 // Returns false if the step can't be taken now. No climb goes past WAKE.
 fn take_step(tab: BrowserTab, step: Step) -> Bool {
   match step {
@@ -60,7 +58,7 @@ fn take_step(tab: BrowserTab, step: Step) -> Bool {
     :start_over => press_if_enabled(tab, "Start over")
     :redo => press_if_enabled(tab, "Redo")
     :climb_on => {
-      if climbed(tab) > 0 { return false }
+      if climbed(tab) != "" { return false }
       tab.press("escape")
       climb(tab, "wake")
       true
@@ -83,7 +81,7 @@ fn press_if_enabled(tab: BrowserTab, button: Str) -> Bool {
 // A word is spelled in `tab`, which then hears just the outcome of the steps that `other` takes.
 fn expect_draft_to_follow(tab: BrowserTab, other: BrowserTab, is_hinted: Bool, steps: [Step]) {
   tab.press("escape")
-  spell(tab, if climbed(tab) == 0 { "wake" } else { "little" })
+  spell(tab, if climbed(tab) == "" { "wake" } else { "little" })
   if is_hinted {
     tab.click("Hint")
     pass_save(tab, other)
