@@ -5,6 +5,7 @@ import time
 import ./playing {
   Score, choose_wall, climbed, draft, drop_climb, listed_walls, open_game, return_to, score, spell,
 }
+import ./rules/samples { wall_of }
 
 with test_tabs
 
@@ -170,7 +171,7 @@ test "a saved climb over the spare pegs comes back whole, on every night and som
   set_time_limit(2m)
   tab = open_game()
   for id in nights.map(night => night.id) + ["2027-01-08", "2028-02-29", "9999-12-31"] {
-    var wandering = Climb((levels.find(id) else panic("there's no such level")).wall().board)
+    var wandering = Climb(wall_of(id).board)
     for turn in 1..=4 {
       onward = playable_moves(wandering.board, wandering.pose())
         .filter(move => not wandering.board.is_at_top(move.pose))
@@ -408,7 +409,7 @@ test "every screen that's left open overnight leads to the new day's wall" {
   set_time_limit(2m)
   (id, is_choosing) = each(("night-7", false), ("2027-02-28", false), ("night-1", true))
   tab = open_before_midnight()
-  return_to(tab, id, (levels.find(id) else panic("there's no such level")).wall().verse)
+  return_to(tab, id, wall_of(id).verse)
   if is_choosing { tab.click(css(".wall-name")) }
   pass_midnight(tab)
   tab.click(if is_choosing { css(".walls small", text: "Daily wall") } else { "Today's wall" })

@@ -1,6 +1,6 @@
 import ./rules/advice { choices_for, glowing_spools }
 import ./rules/dictionary { is_unsuggested }
-import ./rules/levels
+import ./rules/samples { climb_on, wall_of }
 import ./rules/search { playable_moves, spell_out }
 import ./rules/sketches { at, sketch }
 import ./rules/spools { plainly_taken }
@@ -106,10 +106,8 @@ test "whatever is typed, the lights, the glow and the remark agree with the word
     ("night-7", "she fell asleep"),
     ("2027-03-16", "seem"),
   )
-  level = levels.find(id) else panic("there's no such level")
-  wall = level.wall()
-  var climb = Climb.replay(wall.board, words.words().list().map(word => Text(word)))
-  expect climb.words().join(" ") == words
+  wall = wall_of(id)
+  var climb = climb_on(id, words)
   moves = playable_moves(climb.board, climb.pose())
   climbed = climb.words().join("")
   hauls = Map.of(moves, move => {

@@ -1,7 +1,7 @@
 import test_tabs { BrowserTab, css, open_blank_tab, wait }
 import ./playing { choose_wall, climb, draft, open_game, remark, spell }
-import ./rules/levels
 import ./rules/pose { Limb, Pose, Spot }
+import ./rules/samples { wall_of }
 import ./rules/sketches
 
 with test_tabs
@@ -296,7 +296,7 @@ fn Visit.press(self, spot: Spot, pull: Int = 0) {
 test "a tall wall is climbed by tapping lit pegs, and each limb is drawn on its own" {
   set_time_limit(4m)
   (device, id) = each((Device.desktop, "2027-01-08"), (Device.phone, "night-2"))
-  wall = (levels.find(id) else panic("there's no such level")).wall()
+  wall = wall_of(id)
   var visit = Visit(device, id, wall.board.top_row), pose = Pose.start()
   visit.tab.set_reduced_motion(true)
   for word in wall.verse {

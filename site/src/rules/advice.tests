@@ -1,5 +1,6 @@
 import ./board { Board }
 import ./levels { nights }
+import ./samples { climb_on }
 import ./search { playable_moves }
 import ./spools { previewed_spools }
 
@@ -54,13 +55,6 @@ test "after a few aimless words, hints lead all the way to the top of every nigh
   }
 
   expect climb.moves.size <= 3 + 2 * wall.par()
-}
-
-fn climb_on(id: Str, words: Str) -> Climb {
-  level = levels.find(id) else panic("there's no such level")
-  climb = Climb.replay(level.wall().board, words.words().list().map(word => Text(word)))
-  expect climb.words().join(" ") == words
-  climb
 }
 
 // These came from searching from every pose that a word can end in.

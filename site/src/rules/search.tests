@@ -1,5 +1,6 @@
 import ./climb { Climb }
 import ./levels { nights }
+import ./samples { wall_of }
 
 const word_file: Str = embed "words.txt"
 
@@ -45,6 +46,5 @@ test "along a winding climb, the search finds just what trying every word finds"
 test "the search finds the same on the other nights, and on a daily wall" {
   set_time_limit(2m)
   id = each("night-1", "night-2", "night-3", "night-4", "night-5", "night-6", "2027-01-08")
-  level = levels.find(id) else panic("there's no such level")
-  expect compare_along_climb(level.wall().board, 3) > 0
+  expect compare_along_climb(wall_of(id).board, 3) > 0
 }
