@@ -16,21 +16,35 @@ const right_hand = "ffc947"
 const left_foot = "55d6b8"
 const right_foot = "a9a4ff"
 
-// The first night's room is 1,326 units high and is shown whole, with row 0 at 1,186 from the top.
-// The point is to the left of the peg's letter.
-fn peg_at(tab: BrowserTab, column: Int, row: Int) -> (F64, F64) {
+// Where the wall should be on the canvas. It's worked out without the page's Camera, so that a
+// mistake there fails these tests. `scale` is the pixels for each of the wall's units, and `middle`
+// is the height above row 0 that's at the middle of the canvas.
+type Projection { width: F64, height: F64, scale: F64, middle: F64 }
+
+fn Projection.new(tab: BrowserTab, units_shown: F64, middle: F64) -> Projection {
   box = tab.bounding_box(css("canvas"))
-  scale = box.height / 1326.0
-  (box.width / 2.0 + F64((column - 6) * 48 - 17) * scale, F64(1186 - row * 84 + 3) * scale)
+  Projection { width: box.width, height: box.height, scale: box.height / units_shown, middle }
+}
+
+// The pixel for a point that's measured from the bottom left peg. The wall is 576 units wide.
+fn Projection.pixel(self, across: Int, up: Int) -> (F64, F64) {
+  (@width / 2.0 + F64(across - 288) * @scale, @height / 2.0 - (F64(up) - @middle) * @scale)
+}
+
+// The first night's room is shown whole, from 140 units below row 0 to 1,186 above it.
+fn first_night(tab: BrowserTab) -> Projection { Projection(tab, 1326.0, 523.0) }
+
+// The point is on the first night's wall, to the left of the peg's letter.
+fn peg_at(tab: BrowserTab, column: Int, row: Int) -> (F64, F64) {
+  first_night(tab).pixel(column * 48 - 17, row * 84 - 3)
 }
 
 fn peg_color(tab: BrowserTab, column: Int, row: Int) -> Text {
-  (x, y) = peg_at(tab, column, row)
-  color_at(tab, x, y)
+  color_at(tab, peg_at(tab, column, row))
 }
 
-fn color_at(tab: BrowserTab, x: F64, y: F64) -> Text {
-  color = tab.color_at(css("canvas"), x, y)
+fn color_at(tab: BrowserTab, pixel: (F64, F64)) -> Text {
+  color = tab.color_at(css("canvas"), pixel.0, pixel.1)
   "{color.r.hex(2)}{color.g.hex(2)}{color.b.hex(2)}"
 }
 
@@ -62,11 +76,8 @@ test "the ghost marks the pegs of a word, and the puppet ends up on those same p
 
 // The colors along a line on the first night's wall, which runs 32 units right from a point.
 fn colors_from(tab: BrowserTab, across: Int, up: Int) -> List<Text> {
-  box = tab.bounding_box(css("canvas"))
-  scale = box.height / 1326.0
-  List.filled_by(17, i => {
-    color_at(tab, box.width / 2.0 + F64(across + 2 * i - 288) * scale, F64(1186 - up) * scale)
-  })
+  projection = first_night(tab)
+  List.filled_by(17, i => color_at(tab, projection.pixel(across + 2 * i, up)))
 }
 
 // What's drawn under the E on row 8, where the right hand's spool hangs.
@@ -193,7 +204,7 @@ test "the maker greets a puppet with all four spools, and sleeps on for one with
     // These are her hair, and the margin above her greeting.
     expect (peg_color(tab, 8, 13) == "ded9d2") == is_awake
     (x, y) = peg_at(tab, 3, 14)
-    expect (color_at(tab, x, y + 7.0) == "fff6e0") == is_awake
+    expect (color_at(tab, (x, y + 7.0)) == "fff6e0") == is_awake
     tab.reload()
     tab.set_frame_rate(4)
   }
@@ -238,7 +249,7 @@ table Device | width: Int | height: Int | pixel_ratio: F64 | units_shown: F64 {
   phone      | 360        | 700         | 3.0              | 700.0
 }
 
-// A tall wall on some device. It works out where each peg should be, without the page's camera.
+// A tall wall on some device, and the height that should be at the middle of its canvas.
 type Visit { tab: BrowserTab, device: Device, top_row: Int, middle: F64 = 0.0 }
 
 fn Visit.new(device: Device, id: Str, top_row: Int) -> Visit {
@@ -258,16 +269,10 @@ fn Visit.look_at(edit self, pose: Pose) {
   @middle = F64(pose.holds.chest_y() + 70).clamp(half - 140.0, F64(@top_row * 84 + 430) - half)
 }
 
-// The pixel for a point that's measured from the bottom left peg.
-fn Visit.pixel(self, across: Int, up: Int) -> (F64, F64) {
-  box = @tab.bounding_box(css("canvas"))
-  scale = box.height / @device.units_shown
-  (box.width / 2.0 + F64(across - 288) * scale, box.height / 2.0 - (F64(up) - @middle) * scale)
-}
+fn Visit.projection(self) -> Projection { Projection(@tab, @device.units_shown, @middle) }
 
 fn Visit.color(self, across: Int, up: Int) -> Text {
-  (x, y) = @pixel(across, up)
-  color_at(@tab, x, y)
+  color_at(@tab, @projection().pixel(across, up))
 }
 
 // The point is just above the peg's letter.
@@ -280,7 +285,8 @@ fn Visit.shows(self, pose: Pose) {
 
 // Presses a peg, and lets go some units further down.
 fn Visit.press(self, spot: Spot, pull: Int = 0) {
-  (from, to) = (@pixel(spot.x(), spot.y()), @pixel(spot.x(), spot.y() - pull))
+  projection = @projection()
+  (from, to) = (projection.pixel(spot.x(), spot.y()), projection.pixel(spot.x(), spot.y() - pull))
   if @device == :phone {
     @tab.finger_down(css("canvas"), from.0, from.1)
     if pull != 0 { @tab.finger_move(css("canvas"), to.0, to.1) }
@@ -396,8 +402,8 @@ type Means = drag | wheel | arrows | arrows_on_a_button
 
 // Moves the view by two rows.
 fn Visit.scout(self, means: Means, is_upward: Bool) {
-  height = @tab.bounding_box(css("canvas")).height
-  pixels = (if is_upward { 168.0 } else { -168.0 }) * height / @device.units_shown
+  Projection { height, scale, .. } = @projection()
+  pixels = (if is_upward { 168.0 } else { -168.0 }) * scale
   arrow = if is_upward { "up" } else { "down" }
   match means {
     :drag => {
