@@ -2,10 +2,14 @@ import json
 import random
 import test_tabs { BrowserTab, css, open_blank_tab, wait }
 import time
-import ./playing {
-  Score, choose_wall, climbed, draft, drop_climb, listed_walls, open_game, return_to, score, spell,
+import ../rules/levels { nights, daily }
+import ../rules/progress { Progress }
+import ../rules/samples { climb_on, wall_of }
+import ../rules/search { playable_moves }
+import ./helpers {
+  Score, choose_wall, climb, climbed, draft, drop_climb, listed_walls, open_game, remark, return_to,
+  score, spell,
 }
-import ./rules/samples { wall_of }
 
 with test_tabs
 
@@ -17,7 +21,7 @@ test "a hint adds a letter, mends a wrong one, and costs no more once the word i
   expect draft(tab) == "WA" and score(tab).hints == 2
   spell(tab, "ke")
   tab.click("Hint")
-  expect playing.remark(tab) == "WAKE leads to the top. Press Climb." and score(tab).hints == 2
+  expect remark(tab) == "WAKE leads to the top. Press Climb." and score(tab).hints == 2
 }
 
 test "a hint that only confirms a word counts once, is saved, and costs the star" {
@@ -26,13 +30,13 @@ test "a hint that only confirms a word counts once, is saved, and costs the star
   spell(tab, "wake")
   for _ in 0..2 {
     tab.click("Hint")
-    expect playing.remark(tab) == "WAKE leads to the top. Press Climb."
+    expect remark(tab) == "WAKE leads to the top. Press Climb."
     expect draft(tab) == "WAKE" and score(tab).hints == 1
   }
 
   tab.reload()
   expect score(tab).hints == 1
-  playing.climb(tab, "wake little puppet")
+  climb(tab, "wake little puppet")
   expect tab.texts(css(".earned span")) == ["Reached the bench", "Par or better"]
   expect tab.texts(css(".stars li:not(.earned) span")) == ["No hints"]
 }
@@ -46,7 +50,7 @@ test "nobody pays again to hear that a hinted word is whole" {
 test "undoing doesn't give hints back, but starting over does" {
   tab = open_game()
   tab.click("Hint")
-  playing.climb(tab, "ake")
+  climb(tab, "ake")
   tab.click("Undo word")
   expect score(tab).hints == 1
   tab.click("Start over")
@@ -56,11 +60,11 @@ test "undoing doesn't give hints back, but starting over does" {
 test "hints alone lead home, even after a wrong turn" {
   set_time_limit(2m)
   tab = open_game()
-  playing.climb(tab, "clip")
+  climb(tab, "clip")
   for _ in 0..80 {
     if tab.is_disabled("Hint") { break }
     tab.click("Hint")
-    if playing.remark(tab).ends_with("Press Climb.") { tab.click("Climb") }
+    if remark(tab).ends_with("Press Climb.") { tab.click("Climb") }
   }
 
   expect score(tab).rows == 0
@@ -69,11 +73,11 @@ test "hints alone lead home, even after a wrong turn" {
 
 test "the ending gives the stars and the verse, and a result to copy" {
   tab = open_game()
-  playing.climb(tab, "wake little")
+  climb(tab, "wake little")
   spell(tab, "puppet")
-  expect playing.remark(tab) == "PUPPET reaches the workbench!"
+  expect remark(tab) == "PUPPET reaches the workbench!"
   tab.press("enter")
-  playing.climb(tab, "more")
+  climb(tab, "more")
   expect tab.is_visible("Home in 3 words")
     and score(tab) == Score { rows: 0, words: 3, par: 4, spools: 4 }
   expect tab.texts(css(".earned span")) == ["Reached the bench", "Par or better", "No hints"]
@@ -87,7 +91,7 @@ test "a climb and its hints outlast a reload, and a visit to another wall" {
   set_time_limit(2m)
   tab = open_game()
   tab.click("Hint")
-  playing.climb(tab, "ake")
+  climb(tab, "ake")
   spell(tab, "li")
   choose_wall(tab, "The Paint Shelf")
   expect score(tab) == Score { rows: 16, par: 8 } and draft(tab) == ""
@@ -106,10 +110,10 @@ test "a climb and its hints outlast a reload, and a visit to another wall" {
 test "a worse climb leaves the best one on record, and the ending leads to the next night" {
   set_time_limit(2m)
   tab = open_game()
-  playing.climb(tab, "wake little puppet")
+  climb(tab, "wake little puppet")
   drop_climb(tab)
   tab.click("Hint")
-  playing.climb(tab, "ake little puppet")
+  climb(tab, "ake little puppet")
   expect tab.count(css(".earned")) == 2
   tab.click("Next night")
   expect tab.is_visible("Night 2 · The Paint Shelf")
@@ -121,8 +125,8 @@ test "two tabs on different walls don't lose each other's progress" {
   set_time_limit(2m)
   (first, second) = (open_game(), open_game())
   choose_wall(second, "The Paint Shelf")
-  playing.climb(first, "wake little puppet")
-  playing.climb(second, "your")
+  climb(first, "wake little puppet")
+  climb(second, "your")
   expect first.is_visible("Home in 3 words")
   expect listed_walls(first)[..2]
     == ["The Floor: ★★★ 3 words, 4 of 4 spools", "The Paint Shelf: Partway up"]
@@ -151,7 +155,7 @@ test "keys that are pressed in a dialog don't reach the puppet" {
   spell(tab, "a")
   tab.press("escape")
   expect draft(tab) == "W"
-  playing.climb(tab, "ake")
+  climb(tab, "ake")
   expect score(tab) == Score { rows: 5, words: 1, par: 4, spools: 2 }
 }
 
@@ -162,7 +166,7 @@ test "today's wall is named for the date, and its verse climbs it" {
   tab.visit("/")
   today = time.date(Clock.now())
   choose_wall(tab, "{today}")
-  playing.climb(tab, levels.daily(today).recipe.verse)
+  climb(tab, daily(today).recipe.verse)
   expect tab.is_visible("Home in 6 words") and tab.count(css(".onward button")) == 1
 }
 
@@ -171,7 +175,7 @@ test "a saved climb over the spare pegs comes back whole, on every night and som
   set_time_limit(2m)
   tab = open_game()
   for id in nights.map(night => night.id) + ["2027-01-08", "2028-02-29", "9999-12-31"] {
-    var wandering = Climb(wall_of(id).board)
+    var wandering = climb_on(id, "")
     for turn in 1..=4 {
       onward = playable_moves(wandering.board, wandering.pose())
         .filter(move => not wandering.board.is_at_top(move.pose))
@@ -189,7 +193,7 @@ test "in a trap, a hint counts and says to undo, after which there is one" {
   tab = open_game()
   return_to(tab, "2029-12-23", ["cow"])
   tab.click("Hint")
-  expect playing.remark(tab) == "The puppet can't see a way up from here. Undo a word."
+  expect remark(tab) == "The puppet can't see a way up from here. Undo a word."
   expect score(tab).hints == 1 and draft(tab) == ""
   tab.click("Undo word")
   tab.click("Hint")
@@ -275,7 +279,7 @@ test "whatever is done in two tabs, the star says whether Hint was pressed" {
   }
 
   tabs[turn].press("escape")
-  playing.climb(tabs[turn], verse[words..].join(" "))
+  climb(tabs[turn], verse[words..].join(" "))
   expect tabs[turn].texts(css(".earned span")).has("No hints") == not was_pressed
   stars = if was_pressed { "★★☆" } else { "★★★" }
   expect listed_walls(tabs[turn])[0] == "The Floor: {stars} 3 words, 4 of 4 spools"
@@ -289,8 +293,8 @@ fn respell(tab: BrowserTab, word: Str) {
 test "a word that's refused in an old tab doesn't erase the climb that another has saved" {
   set_time_limit(2m)
   (forgotten, current) = (open_game(), open_game())
-  playing.climb(current, "wake little")
-  playing.climb(forgotten, "wak")
+  climb(current, "wake little")
+  climb(forgotten, "wak")
   current.reload()
   expect score(current) == Score { rows: 1, words: 2, par: 4, spools: 4 }
 }
@@ -298,7 +302,7 @@ test "a word that's refused in an old tab doesn't erase the climb that another h
 test "a hint in an old tab doesn't erase the climb that another has saved" {
   set_time_limit(2m)
   (forgotten, current) = (open_game(), open_game())
-  playing.climb(current, "wake little")
+  climb(current, "wake little")
   spell(current, "pu")
   forgotten.click("Hint")
   expect score(forgotten) == Score { rows: 1, words: 2, par: 4, hints: 1, spools: 4 }
@@ -311,11 +315,11 @@ test "a hint in an old tab doesn't erase the climb that another has saved" {
 test "a tab that slept through another's save can't erase it, whatever is done there" {
   set_time_limit(2m)
   tab = open_game()
-  playing.climb(tab, "ace")
+  climb(tab, "ace")
   newer = `{"attempts":{"night-1":{"words":["wake","little"],"hints":2}}}`
   tab.store(:local, "progress", newer, is_heard: false)
   match each("Hint", "Undo word", "Start over", "a word", "the same wall") {
-    "a word" => playing.climb(tab, "hid")
+    "a word" => climb(tab, "hid")
     "the same wall" => choose_wall(tab, "The Floor")
     button => tab.click(button)
   }
@@ -332,24 +336,24 @@ test "a tab that slept through a fresh start can't confirm a word for the new cl
   spell(tab, "ake")
   tab.store(:local, "progress", `{"attempts":{"night-1":{}}}`, is_heard: false)
   tab.click("Hint")
-  expect playing.remark(tab) == "This climb has changed in another tab. Carry on from here."
+  expect remark(tab) == "This climb has changed in another tab. Carry on from here."
   expect draft(tab) == "" and score(tab).hints == 0
 }
 
 test "a climb goes on while storage is full, cleared or unreadable, and is saved once it can be" {
   set_time_limit(2m)
   tab = open_game()
-  playing.climb(tab, "ace")
+  climb(tab, "ace")
   match each("full", "cleared", "unreadable") {
     "full" => tab.set_storage_full(true)
     "cleared" => tab.store(:local, "progress", none)
     else => tab.store(:local, "progress", "[")
   }
 
-  playing.climb(tab, "hid")
+  climb(tab, "hid")
   tab.click("Undo word")
   tab.set_storage_full(false)
-  playing.climb(tab, "mine")
+  climb(tab, "mine")
   tab.reload()
   expect climbed(tab) == "ace mine"
 }
@@ -393,14 +397,14 @@ fn pass_midnight(tab: BrowserTab) {
 test "a daily wall that was left partway up can still be finished the next day" {
   set_time_limit(2m)
   tab = open_before_midnight()
-  verse = levels.daily(time.Date { year: 2027, month: 2, day: 28 }).wall().verse
+  verse = daily(time.Date { year: 2027, month: 2, day: 28 }).wall().verse
   choose_wall(tab, "2027-02-28")
-  playing.climb(tab, verse[0])
+  climb(tab, verse[0])
   pass_midnight(tab)
   choose_wall(tab, "2027-03-01")
   expect listed_walls(tab)[7..] == ["2027-03-01: Not climbed", "2027-02-28: Partway up"]
   choose_wall(tab, "2027-02-28")
-  playing.climb(tab, verse[1..].join(" "))
+  climb(tab, verse[1..].join(" "))
   expect listed_walls(tab)[7..]
     == ["2027-03-01: Not climbed", "2027-02-28: ★★★ 6 words, 4 of 4 spools"]
 }

@@ -1,8 +1,9 @@
+// The canvas: what's drawn on it, tapping its pegs, and looking along a tall wall.
 import test_tabs { BrowserTab, css, open_blank_tab, wait }
-import ./playing { choose_wall, climb, draft, open_game, remark, spell }
-import ./rules/pose { Limb, Pose, Spot }
-import ./rules/samples { wall_of }
-import ./rules/sketches
+import ../rules/pose { Limb, Pose, Spot }
+import ../rules/samples { wall_of }
+import ../rules/sketches
+import ./helpers { choose_wall, climb, draft, open_game, remark, spell }
 
 with test_tabs
 

@@ -1,7 +1,20 @@
 // Steps and questions that the page's tests share.
+//
+// Most of the tests' answers were worked out apart from the page, from the first night's wall:
+//
+//     . U . O . P . R . P . F .    row 9
+//     N . U . G . L . E . E . T
+//     . T . E . . . . . . . U .
+//     . . . . P . I . I . A . K
+//     . . . . . L . T . A . S .
+//     . . . . O . W . T . Y . C
+//     . E .(D). E . A .(N). I .    row 3, with the hands
+//     P . S . K . I . P . M . A
+//     . N . L . M . R . C . E .
+//     O . D .(H). E .(W). L . T    row 0, with the feet
 import json
 import test_tabs { BrowserTab, css, open_tab }
-import ./rules/progress { Attempt, Progress }
+import ../rules/progress { Attempt, Progress }
 
 pub fn open_game() -> BrowserTab {
   tab = open_tab("/")

@@ -1,12 +1,27 @@
-// Redo, as the page shows it. The first night's wall is drawn in app.tests.
+// Undo word, Start over and Redo.
 import test_tabs { BrowserTab, css, open_blank_tab }
-import ./playing {
-  Score, choose_wall, climb, climbed, draft, drop_climb, listed_walls, open_game, remark, score,
-  spell,
+import ../rules/levels { nights }
+import ./helpers {
+  Score, choose_wall, climb, climbed, draft, drop_climb, listed_walls, open_game, remark, return_to,
+  score, spell,
 }
-import ./rules/levels { nights }
 
 with test_tabs
+
+test "words can be undone one at a time, or all at once" {
+  set_time_limit(120s)
+  tab = open_game()
+  climb(tab, "wake little")
+  spell(tab, "pu")
+  tab.click("Undo word")
+  expect draft(tab) == "" and score(tab) == Score { rows: 5, words: 1, par: 4, spools: 2 }
+  climb(tab, "little")
+  tab.click("Start over")
+  tab.click("Keep climbing")
+  expect score(tab) == Score { rows: 1, words: 2, par: 4, spools: 4 }
+  drop_climb(tab)
+  expect score(tab) == Score { rows: 6, par: 4 } and tab.is_disabled("Undo word")
+}
 
 test "undone words are climbed again, a press for each" {
   set_time_limit(2m)
@@ -26,7 +41,7 @@ test "undone words are climbed again, a press for each" {
 test "a dropped climb comes back in one press, and then the word undone before it" {
   set_time_limit(2m)
   tab = open_game()
-  playing.return_to(tab, "night-7", [])
+  return_to(tab, "night-7", [])
   climb(tab, "she fell asleep with")
   tab.click("Undo word")
   drop_climb(tab)
@@ -196,7 +211,7 @@ test "on a phone, the four buttons are whole and in order on one line, at the en
   tab.visit("/")
   for (night, height_at_320) in [(nights[0], 640), (nights[6], 700)] {
     for words in [night.wall().verse[..1], night.wall().verse[..]] {
-      playing.return_to(tab, night.id, words)
+      return_to(tab, night.id, words)
       for (width, height) in [(360, 640), (320, height_at_320)] {
         tab.resize(width, height)
         expect_buttons_within(tab, F64(width), F64(height))

@@ -1,6 +1,6 @@
-// The spools, as the page shows them. The first night's wall is drawn in app.tests.
+// Taking spools, their glow, and each wall's record of them.
 import test_tabs { BrowserTab, css }
-import ./playing {
+import ./helpers {
   Score, choose_wall, climb, climbed, draft, drop_climb, glowing, listed_walls, open_game, remark,
   return_to, score, spell,
 }

@@ -1,22 +1,7 @@
 import test_tabs { css }
-import ./playing {
-  Score, climb, climbed, draft, drop_climb, lit_keys, open_game, remark, return_to, score, spell,
-}
+import ./helpers { Score, climb, climbed, draft, lit_keys, open_game, remark, return_to, score, spell }
 
 with test_tabs
-
-// The answers here were worked out apart from the page, from the first night's wall:
-//
-//     . U . O . P . R . P . F .    row 9
-//     N . U . G . L . E . E . T
-//     . T . E . . . . . . . U .
-//     . . . . P . I . I . A . K
-//     . . . . . L . T . A . S .
-//     . . . . O . W . T . Y . C
-//     . E .(D). E . A .(N). I .    row 3, with the hands
-//     P . S . K . I . P . M . A
-//     . N . L . M . R . C . E .
-//     O . D .(H). E .(W). L . T    row 0, with the feet
 
 test "a word is previewed as it's typed, and climbed at Enter" {
   tab = open_game()
@@ -173,21 +158,6 @@ test "the slots carry the cycle of limbs into the next word" {
   spell(tab, "p")
   expect tab.texts(css(".slots small"))[..3] == ["left foot", "right foot", "left hand"]
   expect tab.texts(css(".slots [aria-current] small")) == ["right foot"]
-}
-
-test "words can be undone one at a time, or all at once" {
-  set_time_limit(120s)
-  tab = open_game()
-  climb(tab, "wake little")
-  spell(tab, "pu")
-  tab.click("Undo word")
-  expect draft(tab) == "" and score(tab) == Score { rows: 5, words: 1, par: 4, spools: 2 }
-  climb(tab, "little")
-  tab.click("Start over")
-  tab.click("Keep climbing")
-  expect score(tab) == Score { rows: 1, words: 2, par: 4, spools: 4 }
-  drop_climb(tab)
-  expect score(tab) == Score { rows: 6, par: 4 } and tab.is_disabled("Undo word")
 }
 
 test "a double tap on the last Climb doesn't throw the climb away" {

@@ -1,7 +1,7 @@
 // What Start over does to the other tabs on a wall.
 import random
-import test_tabs { BrowserTab, css, open_tab }
-import ./playing { Score, choose_wall, climb, climbed, draft, open_game, remark, score, spell }
+import test_tabs { BrowserTab, open_tab }
+import ./helpers { Score, choose_wall, climb, climbed, draft, open_game, remark, score, spell }
 
 with test_tabs
 

@@ -1,9 +1,8 @@
 // Which of the earlier days' walls there's a way back to.
 import clock { FakeClock }
-import test_tabs { BrowserTab, css, wait }
-import ./playing { Score, choose_wall, climb, listed_walls, open_game, score, spell }
+import test_tabs { BrowserTab, wait }
+import ./helpers { Score, choose_wall, climb, listed_walls, open_game, score, spell }
 
-// It's five to midnight, on 2027-01-07.
 with test_tabs, Clock = FakeClock { ms: 1_799_366_100_000 }
 
 fn come_back_next_day(tab: BrowserTab) {
