@@ -1,5 +1,4 @@
 import json
-import random
 import test_tabs { BrowserTab, css, open_blank_tab, wait }
 import time
 import ../rules/levels { nights, daily }
@@ -121,17 +120,6 @@ test "a worse climb leaves the best one on record, and the ending leads to the n
     == ["The Floor: ★★★ 3 words, 4 of 4 spools", "The Paint Shelf: Not climbed"]
 }
 
-test "two tabs on different walls don't lose each other's progress" {
-  set_time_limit(2m)
-  (first, second) = (open_game(), open_game())
-  choose_wall(second, "The Paint Shelf")
-  climb(first, "wake little puppet")
-  climb(second, "your")
-  expect first.is_visible("Home in 3 words")
-  expect listed_walls(first)[..2]
-    == ["The Floor: ★★★ 3 words, 4 of 4 spools", "The Paint Shelf: Partway up"]
-}
-
 test "a save that's been tampered with goes only as far as the rules allow" {
   tab = open_game()
   save_text = `{"current":"attic","attempts":{"night-1":{"words":["wake","zebra","little"]}}}`
@@ -200,144 +188,6 @@ test "in a trap, a hint counts and says to undo, after which there is one" {
   expect score(tab).hints == 2 and draft(tab).size == 1
   tab.click("Start over")
   expect score(tab).hints == 0
-}
-
-test "a hint that sees no way up is counted in another tab too, and only once" {
-  set_time_limit(2m)
-  first = open_game()
-  return_to(first, "2029-12-23", ["cow"])
-  second = open_game()
-  first.click("Hint")
-  expect score(second).hints == 1
-  second.click("Hint")
-  expect score(first).hints == 1 and score(second).hints == 1
-}
-
-type Step = hint | confirm | climb_on | undo | start_over | redo | reload | change_tab
-
-// A run takes seconds in Chromium, so there are only a few. Each has every kind of step twice.
-fn shuffled_steps(seed: Int) -> List<Step> {
-  var steps: List<Step> = Step.all[..] + Step.all, rng = random.new(seed)
-  rng.shuffle(edit steps)
-  steps
-}
-
-test "whatever is done in two tabs, the star says whether Hint was pressed" {
-  set_time_limit(4m)
-
-  // Few shuffles have anything to redo when they come to it, so the last four were picked for that.
-  steps = shuffled_steps(each(1, 2, 3, 4, 54, 74, 143, 211))
-  (verse, tabs) = (["wake", "little", "puppet"], [open_game(), open_game()])
-  var turn = 0, words = 0, was_pressed = false
-
-  // For each tab, how things stood before each press that Redo can take back.
-  var earlier = List.filled(2, List<(Int, Bool)>())
-  for step in steps {
-    tab = tabs[turn]
-    before = (words, was_pressed)
-    match step {
-      :hint | :confirm => {
-        if step == :confirm { respell(tab, verse[words]) }
-        tab.click("Hint")
-        was_pressed = true
-      }
-      :climb_on => if words < 2 {
-        respell(tab, verse[words])
-        tab.press("enter")
-        words += 1
-        earlier[turn].clear()
-      }
-      :undo => if words > 0 {
-        tab.click("Undo word")
-        words -= 1
-        earlier[turn].push(before)
-      }
-      :start_over => if words > 0 or was_pressed {
-        if words > 1 { drop_climb(tab) } else { tab.click("Start over") }
-        words = 0
-        was_pressed = false
-        earlier[turn].push(before)
-      }
-      :redo => if earlier[turn].pop() is some((had_words, had_hint)) {
-        tab.click("Redo")
-        words = had_words
-        was_pressed = was_pressed or had_hint
-      }
-      :reload => {
-        tab.reload()
-        earlier[turn].clear()
-      }
-      :change_tab => turn = 1 - turn
-    }
-
-    if words != before.0 or (before.1 and not was_pressed) { earlier[1 - turn].clear() }
-    for i, tab_shown in tabs {
-      expect (score(tab_shown).hints != 0) == was_pressed
-      expect climbed(tab_shown) == verse[..words].join(" ")
-      expect tab_shown.is_disabled("Redo") == earlier[i].is_empty()
-    }
-  }
-
-  tabs[turn].press("escape")
-  climb(tabs[turn], verse[words..].join(" "))
-  expect tabs[turn].texts(css(".earned span")).has("No hints") == not was_pressed
-  stars = if was_pressed { "★★☆" } else { "★★★" }
-  expect listed_walls(tabs[turn])[0] == "The Floor: {stars} 3 words, 4 of 4 spools"
-}
-
-fn respell(tab: BrowserTab, word: Str) {
-  tab.press("escape")
-  spell(tab, word)
-}
-
-test "a word that's refused in an old tab doesn't erase the climb that another has saved" {
-  set_time_limit(2m)
-  (forgotten, current) = (open_game(), open_game())
-  climb(current, "wake little")
-  climb(forgotten, "wak")
-  current.reload()
-  expect score(current) == Score { rows: 1, words: 2, par: 4, spools: 4 }
-}
-
-test "a hint in an old tab doesn't erase the climb that another has saved" {
-  set_time_limit(2m)
-  (forgotten, current) = (open_game(), open_game())
-  climb(current, "wake little")
-  spell(current, "pu")
-  forgotten.click("Hint")
-  expect score(forgotten) == Score { rows: 1, words: 2, par: 4, hints: 1, spools: 4 }
-    and draft(forgotten) == "P"
-  expect draft(current) == "PU" and score(current).hints == 1
-  current.reload()
-  expect score(current) == Score { rows: 1, words: 2, par: 4, hints: 1, spools: 4 }
-}
-
-test "a tab that slept through another's save can't erase it, whatever is done there" {
-  set_time_limit(2m)
-  tab = open_game()
-  climb(tab, "ace")
-  newer = `{"attempts":{"night-1":{"words":["wake","little"],"hints":2}}}`
-  tab.store(:local, "progress", newer, is_heard: false)
-  match each("Hint", "Undo word", "Start over", "a word", "the same wall") {
-    "a word" => climb(tab, "hid")
-    "the same wall" => choose_wall(tab, "The Floor")
-    button => tab.click(button)
-  }
-
-  expect score(tab) == Score { rows: 1, words: 2, par: 4, hints: 2, spools: 4 }
-  tab.reload()
-  expect score(tab) == Score { rows: 1, words: 2, par: 4, hints: 2, spools: 4 }
-}
-
-test "a tab that slept through a fresh start can't confirm a word for the new climb" {
-  set_time_limit(2m)
-  tab = open_game()
-  tab.click("Hint")
-  spell(tab, "ake")
-  tab.store(:local, "progress", `{"attempts":{"night-1":{}}}`, is_heard: false)
-  tab.click("Hint")
-  expect remark(tab) == "This climb has changed in another tab. Carry on from here."
-  expect draft(tab) == "" and score(tab).hints == 0
 }
 
 test "a climb goes on while storage is full, cleared or unreadable, and is saved once it can be" {

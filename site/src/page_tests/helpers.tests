@@ -91,3 +91,15 @@ pub fn listed_walls(tab: BrowserTab) -> List<Text> {
   tab.click("Close")
   lines
 }
+
+pub fn spools_at_ending(tab: BrowserTab) -> List<Text> { tab.texts(css(".ending .haul strong")) }
+
+// Progress as the page saved it before there were spools. `current` is the wall to open on.
+pub fn save_before_spools(current: Str) -> Text {
+  `{"current":"`
+    + current
+    + `","attempts":{`
+    + `"night-7":{"words":["she","fell","asleep","with"],"hints":0},`
+    + `"night-1":{"words":["edit","waiter"],"hints":0}},`
+    + `"bests":{"night-1":{"stars":3,"words":2}}}`
+}

@@ -1,8 +1,8 @@
 // Taking spools, their glow, and each wall's record of them.
-import test_tabs { BrowserTab, css }
+import test_tabs { css }
 import ./helpers {
   Score, choose_wall, climb, climbed, draft, drop_climb, glowing, listed_walls, open_game, remark,
-  return_to, score, spell,
+  return_to, save_before_spools, score, spell, spools_at_ending,
 }
 
 with test_tabs
@@ -32,26 +32,6 @@ test "the glow narrows with the draft, and a limb takes nothing from another's p
   expect remark(tab) == "AWE climbs 1 row." and glowing(tab) == ""
   tab.press("enter")
   expect climbed(tab) == "awe" and score(tab).spools == 0
-}
-
-test "spools count once they're climbed, in every tab, until their words are undone" {
-  set_time_limit(2m)
-  tab = open_game()
-  expect tab.texts(css(".score dt"))[4] == "Spools"
-  spell(tab, "wake")
-  expect remark(tab) == "WAKE climbs 1 row. It takes 2 spools." and score(tab).spools == 0
-  expect glowing(tab) == "left foot, left hand"
-  tab.press("enter")
-  expect score(tab).spools == 2
-  climb(tab, "little")
-  expect score(tab).spools == 4
-  tab.reload()
-  second = open_game()
-  expect score(tab).spools == 4 and score(second).spools == 4
-  tab.click("Undo word")
-  expect score(tab).spools == 2 and score(second).spools == 2
-  second.click("Start over")
-  expect score(tab).spools == 0 and score(second).spools == 0
 }
 
 test "the last word takes spools too" {
@@ -88,20 +68,18 @@ test "off the verse, hints spell a word that takes the glowing spool" {
   expect score(tab).spools == 1
 }
 
-fn ending(tab: BrowserTab) -> List<Text> { tab.texts(css(".ending .haul strong")) }
-
 test "the list keeps the most spools of any finish, beside the best stars and words" {
   set_time_limit(2m)
   tab = open_game()
   climb(tab, "wake little")
   expect listed_walls(tab)[0] == "The Floor: Partway up"
   climb(tab, "puppet")
-  expect ending(tab) == ["4 of 4 spools"]
+  expect spools_at_ending(tab) == ["4 of 4 spools"]
   expect tab.texts(css(".haul")) == ["4 of 4 spools · The maker wakes: “Welcome home!”"]
   expect tab.name_of(css("canvas")).ends_with("beside its maker, who wakes and greets it.")
   drop_climb(tab)
   climb(tab, "ripe tapir")
-  expect ending(tab) == ["0 of 4 spools"]
+  expect spools_at_ending(tab) == ["0 of 4 spools"]
   expect tab.texts(css(".haul")) == ["0 of 4 spools · The maker sleeps on."]
   expect tab.name_of(css("canvas")).contains("who sleeps on. The left foot's spool, on K")
   tab.click("Copy result")
@@ -120,53 +98,24 @@ test "spools that were taken and never brought home set no record" {
   expect listed_walls(tab)[0] == "The Floor: ★★★ 2 words, 0 of 4 spools"
 }
 
-// As the page saved it before there were spools.
-fn old_save(current: Str) -> Text {
-  `{"current":"`
-    + current
-    + `","attempts":{`
-    + `"night-7":{"words":["she","fell","asleep","with"],"hints":0},`
-    + `"night-1":{"words":["edit","waiter"],"hints":0}},`
-    + `"bests":{"night-1":{"stars":3,"words":2}}}`
-}
-
 test "an older save opens with its spools, and its result gains them once that wall is opened" {
   set_time_limit(2m)
   tab = open_game()
-  tab.store(:local, "progress", old_save("night-7"), is_heard: false)
+  tab.store(:local, "progress", save_before_spools("night-7"), is_heard: false)
   tab.reload()
   expect score(tab) == Score { rows: 25, words: 4, par: 15, spools: 1 }
   expect listed_walls(tab)[0] == "The Floor: ★★★ 2 words"
   choose_wall(tab, "The Floor")
-  expect ending(tab) == ["2 of 4 spools"]
+  expect spools_at_ending(tab) == ["2 of 4 spools"]
   expect listed_walls(tab)[0] == "The Floor: ★★★ 2 words, 2 of 4 spools"
 }
 
 test "an older finish that the page opens on is recorded before it can be undone" {
   set_time_limit(2m)
   tab = open_game()
-  tab.store(:local, "progress", old_save("night-1"), is_heard: false)
+  tab.store(:local, "progress", save_before_spools("night-1"), is_heard: false)
   tab.reload()
   tab.click("Undo word")
   tab.reload()
   expect listed_walls(tab)[0] == "The Floor: ★★★ 2 words, 2 of 4 spools"
-}
-
-test "a save from a tab that knows nothing of spools changes the count, but not the record" {
-  set_time_limit(2m)
-  tab = open_game()
-  climb(tab, "wake little puppet")
-  tab.store(:local, "progress", old_save("night-1"))
-  expect ending(tab) == ["2 of 4 spools"]
-    and listed_walls(tab)[0] == "The Floor: ★★★ 2 words, 4 of 4 spools"
-}
-
-test "a finish that's refused in a tab that slept sets no record" {
-  set_time_limit(2m)
-  tab = open_game()
-  climb(tab, "wake little")
-  newer = `{"attempts":{"night-1":{}},"bests":{"night-1":{"stars":1,"words":9}}}`
-  tab.store(:local, "progress", newer, is_heard: false)
-  climb(tab, "puppet")
-  expect score(tab).spools == 0 and listed_walls(tab)[0] == "The Floor: ★☆☆ 9 words"
 }

@@ -120,18 +120,6 @@ test "what can be redone is forgotten at a reload and on another wall, but not o
   }
 }
 
-test "only the tab that undid a word can redo it, and both show the result" {
-  set_time_limit(2m)
-  (first, second) = (open_game(), open_game())
-  climb(first, "wake little")
-  first.click("Undo word")
-  expect second.is_disabled("Redo")
-  first.click("Redo")
-  for tab in [first, second] {
-    expect climbed(tab) == "wake little" and score(tab).spools == 4
-  }
-}
-
 test "a hinted climb comes back with its hints, and still misses the star" {
   set_time_limit(2m)
   tab = open_game()
@@ -142,64 +130,6 @@ test "a hinted climb comes back with its hints, and still misses the star" {
   tab.click("Redo")
   expect score(tab).hints == 2 and tab.texts(css(".stars li:not(.earned) span")) == ["No hints"]
   expect listed_walls(tab)[0] == "The Floor: ★★☆ 3 words, 4 of 4 spools"
-}
-
-test "Redo keeps the hints that have been counted since, in any tab" {
-  set_time_limit(2m)
-  (first, second) = (open_game(), open_game())
-  climb(first, "wake")
-  first.click("Undo word")
-  first.click("Hint")
-  first.click("Start over")
-  for _ in 0..2 { second.click("Hint") }
-  first.click("Redo")
-  expect climbed(first) == "" and score(first).hints == 3
-  first.click("Redo")
-  for tab in [first, second] { expect climbed(tab) == "wake" and score(tab).hints == 3 }
-}
-
-test "there's nothing to redo once another tab has changed the words" {
-  set_time_limit(2m)
-  (first, second) = (open_game(), open_game())
-  climb(first, "wake little")
-  first.click("Undo word")
-  if each(true, false) { climb(second, "doe") } else { second.click("Undo word") }
-  expect first.is_disabled("Redo")
-}
-
-test "hinted words can't be redone once another tab has cleared their count" {
-  set_time_limit(2m)
-  (first, second) = (open_game(), open_game())
-  first.click("Hint")
-  climb(first, "ake")
-  first.click("Undo word")
-  second.click("Start over")
-  expect score(first).hints == 0 and first.is_disabled("Redo")
-}
-
-test "a climb on another wall, in another tab, leaves Redo alone" {
-  set_time_limit(2m)
-  (first, second) = (open_game(), open_game())
-  climb(first, "wake")
-  first.click("Undo word")
-  choose_wall(second, "The Paint Shelf")
-  climb(second, "your")
-  first.click("Redo")
-  expect climbed(first) == "wake" and climbed(second) == "your"
-}
-
-test "a tab that slept through another's save can't erase it by Redo, or redo a refused press" {
-  set_time_limit(2m)
-  tab = open_game()
-  climb(tab, "ace hid")
-  tab.click("Undo word")
-  newer = `{"attempts":{"night-1":{"words":["wake","little"],"hints":2}}}`
-  tab.store(:local, "progress", newer, is_heard: false)
-  tab.click(each("Redo", "Undo word", "Start over"))
-  expect remark(tab) == "This climb has changed in another tab. Carry on from here."
-  expect climbed(tab) == "wake little" and score(tab).hints == 2 and tab.is_disabled("Redo")
-  tab.reload()
-  expect climbed(tab) == "wake little" and score(tab).hints == 2
 }
 
 // A touch screen gets larger text, and the last night's verse makes the tallest ending.

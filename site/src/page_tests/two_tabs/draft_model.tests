@@ -1,41 +1,9 @@
-// What Start over does to the other tabs on a wall.
+// Steps in one tab, beside a plain model of when another tab keeps its draft.
 import random
 import test_tabs { BrowserTab, open_tab }
-import ./helpers { Score, choose_wall, climb, climbed, draft, open_game, remark, score, spell }
+import ../helpers { choose_wall, climb, climbed, draft, remark, score, spell }
 
 with test_tabs
-
-test "Start over clears the word that Hint spelled in another tab, and its answer" {
-  set_time_limit(2m)
-  (first, second) = (open_game(), open_game())
-  for _ in 0..5 { first.click("Hint") }
-  expect draft(first) == "WAKE" and score(first).hints == 4
-  expect remark(first) == "WAKE leads to the top. Press Climb."
-  second.click("Start over")
-  for tab in [first, second] {
-    expect draft(tab) == "" and score(tab).hints == 0
-    expect remark(tab) == "Spell a word from the lit pegs to climb. Try WAKE."
-  }
-
-  first.press("enter")
-  expect score(first) == Score { rows: 6, par: 4 }
-  second.click("Redo")
-  for tab in [first, second] { expect draft(tab) == "" and score(tab).hints == 4 }
-}
-
-test "a draft outlasts another tab's Hint, and its Start over on another wall" {
-  set_time_limit(2m)
-  (first, second) = (open_game(), open_game())
-  spell(first, "wa")
-  second.click("Hint")
-  expect draft(first) == "WA" and score(first).hints == 1
-  choose_wall(second, "The Paint Shelf")
-  climb(second, "your")
-  second.click("Start over")
-  expect score(second) == Score { rows: 16, par: 8 }
-    and draft(first) == "WA"
-    and score(first).hints == 1
-}
 
 type Step = hint | climb_on | undo | start_over | redo | visit_another_wall
 
@@ -124,14 +92,4 @@ test "a tab that slept through Start over loses its draft, though the climb look
   expect_draft_to_follow(tab, other, true, [:start_over, :hint])
   expect_draft_to_follow(tab, other, false, [:climb_on])
   expect_draft_to_follow(tab, other, true, [:start_over, :hint, :climb_on])
-}
-
-test "Start over in a tab that has the older page clears the draft too, and its Hint doesn't" {
-  set_time_limit(2m)
-  tab = open_game()
-  for button in ["Hint", "Start over", "Hint"] { tab.click(button) }
-  tab.store(:local, "progress", `{"attempts":{"night-1":{"words":[],"hints":2}}}`)
-  expect draft(tab) == "W" and score(tab).hints == 2
-  tab.store(:local, "progress", `{"attempts":{"night-1":{"words":[],"hints":0}}}`)
-  expect draft(tab) == "" and score(tab).hints == 0
 }
