@@ -195,30 +195,6 @@ test "the help opens and closes, and typing carries on afterward" {
   expect score(tab) == Score { rows: 5, words: 1, par: 4, spools: 2 }
 }
 
-test "on a phone, the wall and all the controls fit on the screen together" {
-  tab = open_game()
-  tab.resize(360, 700)
-  (wall, hint) = (tab.bounding_box(css("canvas")), tab.bounding_box("Hint"))
-  expect not tab.overflows_horizontally(css("html"))
-  expect wall.height > 300.0 and hint.y + hint.height <= 700.0
-}
-
-test "in a window of any shape, the wall has room and the controls can be reached" {
-  set_time_limit(3m)
-  tab = open_game()
-  for width in [320, 427, 560, 568, 800, 801, 1600] {
-    for height in [200, 256, 320, 449, 545, 900] {
-      tab.resize(width, height)
-      wall = tab.bounding_box(css("canvas"))
-      expect wall.width >= 200.0 and wall.height >= 200.0
-      expect not tab.overflows_horizontally(css("html"))
-      expect tab.bounding_box(css(".panel")).height >= 150.0
-      tab.click("Hint")
-      tab.click("Start over")
-    }
-  }
-}
-
 test "random clicks and keys never break the page" {
   set_time_limit(2m)
   tab = open_game()

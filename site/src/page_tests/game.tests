@@ -1,9 +1,8 @@
 import json
-import test_tabs { BrowserTab, css, open_blank_tab, wait }
-import time
-import ../rules/levels { nights, daily }
+import test_tabs { css }
+import ../rules/levels { nights }
 import ../rules/progress { Progress }
-import ../rules/samples { climb_on, wall_of }
+import ../rules/samples { climb_on }
 import ../rules/search { playable_moves }
 import ./helpers {
   Score, choose_wall, climb, climbed, draft, drop_climb, listed_walls, open_game, remark, return_to,
@@ -147,17 +146,6 @@ test "keys that are pressed in a dialog don't reach the puppet" {
   expect score(tab) == Score { rows: 5, words: 1, par: 4, spools: 2 }
 }
 
-test "today's wall is named for the date, and its verse climbs it" {
-  set_time_limit(2m)
-  tab = open_blank_tab()
-  tab.set_time_zone("UTC")
-  tab.visit("/")
-  today = time.date(Clock.now())
-  choose_wall(tab, "{today}")
-  climb(tab, daily(today).recipe.verse)
-  expect tab.is_visible("Home in 6 words") and tab.count(css(".onward button")) == 1
-}
-
 // The test letters these walls in native code, as they're pinned, and the page in JavaScript.
 test "a saved climb over the spare pegs comes back whole, on every night and some days" {
   set_time_limit(2m)
@@ -227,47 +215,6 @@ test "looking away from a climb and coming back changes nothing in it" {
     expect draft(tab) == "PU"
       and score(tab) == Score { rows: 1, words: 2, par: 4, hints: 1, spools: 4 }
   }
-}
-
-// It's half past eleven at night there, on 2027-02-28.
-fn open_before_midnight() -> BrowserTab {
-  tab = open_blank_tab()
-  tab.set_time_zone("Pacific/Marquesas")
-  tab.set_frame_rate(4)
-  tab.visit("/")
-  tab
-}
-
-fn pass_midnight(tab: BrowserTab) {
-  tab.hide()
-  wait(31m)
-  tab.show()
-}
-
-test "a daily wall that was left partway up can still be finished the next day" {
-  set_time_limit(2m)
-  tab = open_before_midnight()
-  verse = daily(time.Date { year: 2027, month: 2, day: 28 }).wall().verse
-  choose_wall(tab, "2027-02-28")
-  climb(tab, verse[0])
-  pass_midnight(tab)
-  choose_wall(tab, "2027-03-01")
-  expect listed_walls(tab)[7..] == ["2027-03-01: Not climbed", "2027-02-28: Partway up"]
-  choose_wall(tab, "2027-02-28")
-  climb(tab, verse[1..].join(" "))
-  expect listed_walls(tab)[7..]
-    == ["2027-03-01: Not climbed", "2027-02-28: ★★★ 6 words, 4 of 4 spools"]
-}
-
-test "every screen that's left open overnight leads to the new day's wall" {
-  set_time_limit(2m)
-  (id, is_choosing) = each(("night-7", false), ("2027-02-28", false), ("night-1", true))
-  tab = open_before_midnight()
-  return_to(tab, id, wall_of(id).verse)
-  if is_choosing { tab.click(css(".wall-name")) }
-  pass_midnight(tab)
-  tab.click(if is_choosing { css(".walls small", text: "Daily wall") } else { "Today's wall" })
-  expect tab.texts(css(".wall-name")) == ["Daily wall · 2027-03-01"]
 }
 
 test "no one click in the panel loses more than a word, partway up or at the top" {

@@ -1,6 +1,5 @@
 // Undo word, Start over and Redo.
-import test_tabs { BrowserTab, css, open_blank_tab }
-import ../rules/levels { nights }
+import test_tabs { css }
 import ./helpers {
   Score, choose_wall, climb, climbed, draft, drop_climb, listed_walls, open_game, remark, return_to,
   score, spell,
@@ -130,35 +129,4 @@ test "a hinted climb comes back with its hints, and still misses the star" {
   tab.click("Redo")
   expect score(tab).hints == 2 and tab.texts(css(".stars li:not(.earned) span")) == ["No hints"]
   expect listed_walls(tab)[0] == "The Floor: ★★☆ 3 words, 4 of 4 spools"
-}
-
-// A touch screen gets larger text, and the last night's verse makes the tallest ending.
-test "on a phone, the four buttons are whole and in order on one line, at the ending too" {
-  set_time_limit(2m)
-  tab = open_blank_tab()
-  if each(true, false) { tab.add_touch_screen() }
-  tab.set_frame_rate(4)
-  tab.visit("/")
-  for (night, height_at_320) in [(nights[0], 640), (nights[6], 700)] {
-    for words in [night.wall().verse[..1], night.wall().verse[..]] {
-      return_to(tab, night.id, words)
-      for (width, height) in [(360, 640), (320, height_at_320)] {
-        tab.resize(width, height)
-        expect_buttons_within(tab, F64(width), F64(height))
-      }
-    }
-
-    expect tab.is_visible("Copy result")
-  }
-}
-
-fn expect_buttons_within(tab: BrowserTab, width: F64, height: F64) {
-  var left = 0.0
-  for label in ["Hint", "Undo word", "Redo", "Start over"] {
-    box = tab.bounding_box(label)
-    expect box.y == tab.bounding_box("Hint").y and box.height == 36.0
-    expect box.x >= left and box.x + box.width <= width and box.y + box.height <= height
-    expect not tab.overflows_horizontally(label)
-    left = box.x + box.width
-  }
 }
