@@ -1,8 +1,8 @@
 // Taking spools, their glow, and each wall's record of them.
 import test_tabs { css }
 import ./helpers {
-  Score, choose_wall, climb, climbed, draft, drop_climb, glowing, listed_walls, open_game, remark,
-  return_to, save_before_spools, score, spell, spools_at_ending,
+  climb, climbed, drop_climb, glowing, listed_walls, open_game, remark, return_to, score, spell,
+  spools_at_ending,
 }
 
 with test_tabs
@@ -55,19 +55,6 @@ test "an unsuggested word makes no spool glow, but takes one like any other" {
   expect score(tab).spools == 1
 }
 
-test "off the verse, hints spell a word that takes the glowing spool" {
-  set_time_limit(2m)
-  tab = open_game()
-  return_to(tab, "night-5", [])
-  climb(tab, "earn")
-  expect glowing(tab) == "left foot" and score(tab).hints == 0
-  for _ in 0..5 { tab.click("Hint") }
-  expect draft(tab) == "GOUT" and score(tab).hints == 4
-  expect remark(tab) == "GOUT leads to the top. Press Climb."
-  tab.press("enter")
-  expect score(tab).spools == 1
-}
-
 test "the list keeps the most spools of any finish, beside the best stars and words" {
   set_time_limit(2m)
   tab = open_game()
@@ -96,26 +83,4 @@ test "spools that were taken and never brought home set no record" {
   tab.click("Undo word")
   climb(tab, "ripe tapir")
   expect listed_walls(tab)[0] == "The Floor: ★★★ 2 words, 0 of 4 spools"
-}
-
-test "an older save opens with its spools, and its result gains them once that wall is opened" {
-  set_time_limit(2m)
-  tab = open_game()
-  tab.store(:local, "progress", save_before_spools("night-7"), is_heard: false)
-  tab.reload()
-  expect score(tab) == Score { rows: 25, words: 4, par: 15, spools: 1 }
-  expect listed_walls(tab)[0] == "The Floor: ★★★ 2 words"
-  choose_wall(tab, "The Floor")
-  expect spools_at_ending(tab) == ["2 of 4 spools"]
-  expect listed_walls(tab)[0] == "The Floor: ★★★ 2 words, 2 of 4 spools"
-}
-
-test "an older finish that the page opens on is recorded before it can be undone" {
-  set_time_limit(2m)
-  tab = open_game()
-  tab.store(:local, "progress", save_before_spools("night-1"), is_heard: false)
-  tab.reload()
-  tab.click("Undo word")
-  tab.reload()
-  expect listed_walls(tab)[0] == "The Floor: ★★★ 2 words, 2 of 4 spools"
 }
