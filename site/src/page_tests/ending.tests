@@ -1,6 +1,9 @@
 // The ending: its stars, the result to copy, and the best result that's kept.
 import test_tabs { css }
-import ./helpers { Score, climb, drop_climb, listed_walls, open_game, remark, score, spell }
+import ./helpers {
+  Score, climb, drop_climb, listed_walls, open_game, remark, return_to, score, spell,
+  spools_at_ending,
+}
 
 with test_tabs
 
@@ -18,6 +21,46 @@ test "the ending gives the stars and the verse, and a result to copy" {
   tab.click("Copy result")
   expect tab.copied()
     == "The Marionette Climbs, Night 1: The Floor\n★★★ 3 words, par 4, 4 of 4 spools"
+}
+
+test "a climb of exactly par earns all three stars, with no spools" {
+  set_time_limit(2m)
+  tab = open_game()
+  climb(tab, "ace hid sop liter")
+  expect tab.is_visible("Home in 4 words") and spools_at_ending(tab) == ["0 of 4 spools"]
+  expect tab.texts(css(".earned span")) == ["Reached the bench", "Par or better", "No hints"]
+}
+
+test "a climb of one word over par misses that star" {
+  set_time_limit(2m)
+  tab = open_game()
+  climb(tab, "ace hid awe elope tip")
+  expect tab.texts(css(".earned span")) == ["Reached the bench", "No hints"]
+  expect tab.texts(css(".stars li:not(.earned) span")) == ["Par or better"]
+  expect listed_walls(tab)[0] == "The Floor: ★★☆ 5 words, 0 of 4 spools"
+}
+
+test "a climb over par earns one star if Hint was pressed, though its letter was cleared" {
+  set_time_limit(2m)
+  tab = open_game()
+  tab.click("Hint")
+  tab.press("escape")
+  climb(tab, "ace hid awe elope tip")
+  expect tab.texts(css(".earned span")) == ["Reached the bench"]
+  tab.click("Copy result")
+  expect tab.copied()
+    == "The Marionette Climbs, Night 1: The Floor\n★☆☆ 5 words, par 4, 0 of 4 spools"
+}
+
+test "a daily wall's result is copied with its date, and the page says so" {
+  set_time_limit(2m)
+  tab = open_game()
+  return_to(tab, "2027-01-08", [])
+  climb(tab, "painted dragons scramble behind the ribbons")
+  tab.click("Copy result")
+  expect tab.is_visible("Copied. Send it to a friend!")
+  expect tab.copied()
+    == "The Marionette Climbs, Daily wall: 2027-01-08\n★★★ 6 words, par 9, 4 of 4 spools"
 }
 
 test "a worse climb leaves the best one on record, and the ending leads to the next night" {

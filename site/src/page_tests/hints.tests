@@ -15,6 +15,18 @@ test "a hint adds a letter, mends a wrong one, and costs no more once the word i
   expect remark(tab) == "WAKE leads to the top. Press Climb." and score(tab).hints == 2
 }
 
+test "a hint that only takes off a letter is counted, and the next one confirms the word" {
+  tab = open_game()
+  tab.click("Hint")
+  spell(tab, "aket")
+  expect draft(tab) == "WAKET" and score(tab).hints == 1
+  tab.click("Hint")
+  expect draft(tab) == "WAKE" and score(tab).hints == 2
+  expect remark(tab) == "WAKE climbs 1 row. It takes 2 spools."
+  tab.click("Hint")
+  expect score(tab).hints == 2 and remark(tab) == "WAKE leads to the top. Press Climb."
+}
+
 test "a hint that only confirms a word counts once, is saved, and costs the star" {
   set_time_limit(2m)
   tab = open_game()

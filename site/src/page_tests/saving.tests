@@ -4,8 +4,8 @@ import ../rules/levels { nights }
 import ../rules/samples { climb_on }
 import ../rules/search { playable_moves }
 import ./helpers {
-  Score, choose_wall, climb, climbed, draft, listed_walls, open_game, return_to, save_before_spools,
-  score, spell, spools_at_ending,
+  Score, choose_wall, climb, climbed, draft, listed_walls, open_game, remark, return_to,
+  save_before_spools, score, spell, spools_at_ending,
 }
 
 with test_tabs
@@ -63,6 +63,37 @@ test "a save that's been tampered with goes only as far as the rules allow" {
   tab.store(:local, "progress", save_text)
   tab.reload()
   expect score(tab) == Score { rows: 5, words: 1, par: 4, spools: 2 }
+}
+
+test "a climb goes on from a save that was cut short, and no other tab is blamed" {
+  set_time_limit(2m)
+  tab = open_game()
+  save_text = `{"attempts":{"night-1":{"words":["wake","zebra","little"],"hints":1}}}`
+  tab.store(:local, "progress", save_text, is_heard: false)
+  tab.reload()
+  expect score(tab) == Score { rows: 5, words: 1, par: 4, hints: 1, spools: 2 }
+  climb(tab, "little")
+  expect remark(tab) == "Pick a lit letter for the left foot."
+  expect not tab.screen().contains("another tab")
+  tab.reload()
+  expect score(tab) == Score { rows: 1, words: 2, par: 4, hints: 1, spools: 4 }
+}
+
+fn save_with(attempt: Str) -> Text {
+  `{"current":"night-1","attempts":{"night-1":` + attempt + `},"bests":{}}`
+}
+
+test "a save counts each Start over, and Redo doesn't lower that count" {
+  set_time_limit(2m)
+  tab = open_game()
+  opened = save_with(`{"words":["wake"],"hints":2,"restarts":3}`)
+  tab.store(:local, "progress", opened, is_heard: false)
+  tab.reload()
+  expect score(tab) == Score { rows: 5, words: 1, par: 4, hints: 2, spools: 2 }
+  tab.click("Start over")
+  expect tab.stored(:local, "progress") == save_with(`{"words":[],"hints":0,"restarts":4}`)
+  tab.click("Redo")
+  expect tab.stored(:local, "progress") == save_with(`{"words":["wake"],"hints":2,"restarts":4}`)
 }
 
 test "a climb goes on while storage is full, cleared or unreadable, and is saved once it can be" {

@@ -22,6 +22,17 @@ test "words can be undone one at a time, or all at once" {
   expect score(tab) == Score { rows: 6, par: 4 } and tab.is_disabled("Undo word")
 }
 
+test "Start over asks before it drops a finished climb, and staying home drops nothing" {
+  set_time_limit(2m)
+  tab = open_game()
+  climb(tab, "wake little puppet")
+  tab.click("Start over")
+  expect tab.is_visible("Drop back to the floor?")
+  expect tab.texts(css("dialog button")) == ["Stay home", "Drop"]
+  tab.click("Stay home")
+  expect tab.is_visible("Home in 3 words") and tab.is_disabled("Redo")
+}
+
 test "undone words are climbed again, a press for each" {
   set_time_limit(2m)
   tab = open_game()

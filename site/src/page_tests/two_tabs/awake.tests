@@ -158,3 +158,11 @@ test "a climb on another wall, in another tab, leaves Redo alone" {
   first.click("Redo")
   expect climbed(first) == "wake" and climbed(second) == "your"
 }
+
+test "Mute in either tab is shown in the other" {
+  (first, second) = (open_game(), open_game())
+  first.click("Mute")
+  expect second.attribute("Mute", "aria-pressed") == "true"
+  second.click("Mute")
+  expect first.attribute("Mute", "aria-pressed") == "false"
+}
