@@ -181,10 +181,10 @@ pub fn play() {
   save()
 }
 
-pub fn take_back() {
+pub fn undo_word() {
   @reply = none
   @setbacks.note_undo(current_attempt())
-  @climb.take_back()
+  @climb.undo_word()
   save()
 }
 

@@ -29,7 +29,7 @@ pub fn on_draft(climb: Climb, moves: [Move], spools: [Spool]) -> Remark {
   }
 
   if refusal is none {
-    return Remark { text: "{word} {outcome(climb)}{haul(climb, spools)}", tone: :good }
+    return Remark { text: "{word} {outcome(climb)}{spools_sentence(climb, spools)}", tone: :good }
   }
 
   if is_promising(moves, climb.draft) {
@@ -63,7 +63,7 @@ fn outcome(climb: Climb) -> Text {
   "{if gain > 0 { "climbs" } else { "drops" }} {gain.abs().with_noun("row", "rows")}."
 }
 
-fn haul(climb: Climb, spools: [Spool]) -> Text {
+fn spools_sentence(climb: Climb, spools: [Spool]) -> Text {
   count = previewed_spools(climb, spools).size
   if count == 0 { "" } else { " It takes {count.with_noun("spool", "spools")}." }
 }
@@ -113,7 +113,7 @@ pub fn on_picture(climb: Climb, choices: [Choice], hanging: [Spool], glowing: [S
     return "The puppet sits on the workbench, beside its maker, who {maker}.{spools}"
   }
 
-  lit = choices.filter(it => it.is_promising).map(it => "{capital(it.letter)} on row {it.spot.row}")
+  lit = choices.filter(it => it.is_lit).map(it => "{capital(it.letter)} on row {it.spot.row}")
   listed = if lit.is_empty() { "none" } else { lit.join(", ") }
   height = "row {climb.pose().hand_row()} of {climb.board.top_row}"
   "A puppet has reached {height}.{spools} Lit pegs: {listed}."

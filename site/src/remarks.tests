@@ -63,7 +63,7 @@ fn check_advice(climb: Climb, moves: [Move], wall: Wall) {
   (draft, shown) = (climb.draft, climb.draft.upper_ascii())
   begun = moves.map(move => move.word).filter(word => word.starts_with(draft))
   onward = begun.filter(word => word != draft and not is_unsuggested(word))
-  lit = choices_for(climb, moves).filter(it => it.is_promising).map(it => u8(it.letter))
+  lit = choices_for(climb, moves).filter(it => it.is_lit).map(it => u8(it.letter))
   expect Set.of(lit) == Set.of(onward.map(word => word[draft.size]))
 
   said = on_draft(climb, moves, wall.spools)
@@ -86,9 +86,9 @@ fn check_advice(climb: Climb, moves: [Move], wall: Wall) {
   }
 }
 
-// `hauls` has each playable word, with the spools that it would add.
-fn check_glow(climb: Climb, moves: [Move], wall: Wall, hauls: Map<Text, List<Spool>>) {
-  wanted = wall.spools.filter(spool => hauls.any((word, more) => {
+// `takings` has each playable word, with the spools that it would add.
+fn check_glow(climb: Climb, moves: [Move], wall: Wall, takings: Map<Text, List<Spool>>) {
+  wanted = wall.spools.filter(spool => takings.any((word, more) => {
     word.starts_with(climb.draft) and not is_unsuggested(word) and more.has(spool)
   }))
 
@@ -110,7 +110,7 @@ test "whatever is typed, the lights, the glow and the remark agree with the word
   var climb = climb_on(id, words)
   moves = playable_moves(climb.board, climb.pose())
   climbed = climb.words().join("")
-  hauls = Map.of(moves, move => {
+  takings = Map.of(moves, move => {
     taken = plainly_taken(wall, climbed)
     (move.word, plainly_taken(wall, climbed + move.word).filter(spool => not taken.has(spool)))
   })
@@ -118,6 +118,6 @@ test "whatever is typed, the lights, the glow and the remark agree with the word
   for draft in drafts_from(climb) {
     climb.respell(draft)
     check_advice(climb, moves, wall)
-    check_glow(climb, moves, wall, hauls)
+    check_glow(climb, moves, wall, takings)
   }
 }

@@ -30,7 +30,7 @@ pub fn paint_plain_peg(brush: Brush, center: Point, letter: u8) {
 // A peg in reach has a ring of the next limb's color. It's lit too if it leads to a suggested word.
 pub fn paint_choice(brush: Brush, choice: Choice, color: Str, seconds: F64) {
   center = center_of(choice.spot)
-  if choice.is_promising {
+  if choice.is_lit {
     brush.glow(center, 54.0, "255 225 160", 0.6 + 0.15 * (3.0 * seconds).sin())
     paint_peg(brush, center, choice.letter, "#fff6dc", color)
     brush.ring(center, peg_radius + 1.0, 4.5, color)
@@ -41,7 +41,7 @@ pub fn paint_choice(brush: Brush, choice: Choice, color: Str, seconds: F64) {
 }
 
 // A peg that the ghost holds.
-pub fn paint_taken(brush: Brush, center: Point, letter: u8, color: Str) {
+pub fn paint_held(brush: Brush, center: Point, letter: u8, color: Str) {
   brush.disc(center, peg_radius + 11.0, ink)
   brush.disc(center, peg_radius + 8.5, "#dff2ff")
   brush.disc(center, peg_radius + 4.0, color)

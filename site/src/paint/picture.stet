@@ -14,7 +14,7 @@ import ./bench { paint_bench }
 import ./brush { Brush }
 import ./furniture { paint_prop }
 import ./ghost { paint_ghost }
-import ./pegs { paint_choice, paint_letter, paint_peg_shadows, paint_pegs, paint_taken }
+import ./pegs { paint_choice, paint_letter, paint_peg_shadows, paint_pegs, paint_held }
 import ./puppet { Mood, color_of, paint_grip, paint_puppet }
 import ./room { paint_room }
 import ./thread { paint_hanging, paint_rays, paint_worn }
@@ -119,7 +119,7 @@ fn paint_ghost_holds(brush: Brush, climb: Climb) {
   for limb in Limb.all {
     spot = climb.ghost.holds.spot(limb)
     if climb.board.pegs.get(spot) is some(letter) {
-      paint_taken(brush, center_of(spot), letter, color_of(limb))
+      paint_held(brush, center_of(spot), letter, color_of(limb))
     }
   }
 }

@@ -55,7 +55,7 @@ view Tools() {
     <button class="ghost" disabled={game.climb.is_finished()} on.click={game.give_hint()}>
       <Icon name={icons.lightbulb}/>"Hint"
     </button>
-    <button class="ghost" disabled={@is_at_start} on.click={game.take_back()}>
+    <button class="ghost" disabled={@is_at_start} on.click={game.undo_word()}>
       <Icon name={icons.undo_2}/>"Undo word"
     </button>
     <button class="ghost" disabled={not game.can_redo} on.click={game.redo()}>

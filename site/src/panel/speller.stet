@@ -53,7 +53,7 @@ view Keys(letters: Str) {
     choice = game.choices.first_where(it => it.letter == letter)
     <button
       class="plain letter"
-      class.lit={choice?.is_promising else false}
+      class.lit={choice?.is_lit else false}
       disabled={choice is none}
       on.click={game.add_letter(letter)}
     >

@@ -22,7 +22,7 @@ pub fn is_promising(moves: [Move], letters: Str) -> Bool {
 }
 
 // A letter that can be typed next, and the peg that it would take.
-pub data Choice { letter: Letter, spot: Spot, is_promising: Bool }
+pub data Choice { letter: Letter, spot: Spot, is_lit: Bool }
 
 pub fn choices_for(climb: Climb, moves: [Move]) -> List<Choice> {
   claim every choice in result {
@@ -38,7 +38,7 @@ pub fn choices_for(climb: Climb, moves: [Move]) -> List<Choice> {
 
   // A peg is lit exactly when one of the moves that isn't unsuggested goes on with its letter.
   claim every choice in result {
-    choice.is_promising == any move in moves {
+    choice.is_lit == any move in moves {
       (climb.draft.bytes + [choice.letter]).is_prefix_of(move.word.bytes)
         and not is_unsuggested(move.word)
     }
@@ -46,14 +46,12 @@ pub fn choices_for(climb: Climb, moves: [Move]) -> List<Choice> {
 
   if climb.is_finished() or climb.draft.size >= longest_word { return [] }
   climb.board.targets(climb.ghost).map((letter, spot) => {
-    Choice { letter, spot, is_promising: is_promising(moves, "{climb.draft}{Char(letter)}") }
+    Choice { letter, spot, is_lit: is_promising(moves, "{climb.draft}{Char(letter)}") }
   })
 }
 
 pub spec fn has_lit_letter(climb: Climb) -> Bool {
-  any choice in choices_for(climb, playable_moves(climb.board, climb.pose())) {
-    choice.is_promising
-  }
+  any choice in choices_for(climb, playable_moves(climb.board, climb.pose())) { choice.is_lit }
 }
 
 // Following the lights never leaves a player with only unsuggested words to finish. Either they've

@@ -87,7 +87,7 @@ test "there's a hint on a wall whose only way up is narrow" {
 test "there's no hint in a trap, where words can be spelled but none leads on" {
   var climb = climb_on("2029-12-23", "cow")
   expect plan_for(climb, []) is none
-  climb.take_back()
+  climb.undo_word()
   expect plan_for(climb, []) is not none
 }
 
@@ -98,7 +98,7 @@ test "a hint doesn't spell a slur, even where that climbs furthest" {
 test "a climb that has an unsuggested word still gets hints, which don't repeat it after an undo" {
   var climb = climb_on("2027-03-16", "seem midgets")
   known = plan_for(climb, []) else panic("there's no plan")
-  climb.take_back()
+  climb.undo_word()
   expect plan_for(climb, known) is some(plan) and plan[1] != "midgets"
 }
 

@@ -1,4 +1,4 @@
-// One attempt at a wall: the words climbed so far, and the one that's being spelled.
+// One climb of a wall: the words climbed so far, and the one that's being spelled.
 import ./board { Board, leads_to, passes_through }
 import ./dictionary { are_letters, is_word, longest_word, shortest_word }
 import ./pose { Pose }
@@ -133,7 +133,7 @@ pub fn Climb.play(edit self) {
   @draft = ""
 }
 
-pub fn Climb.take_back(edit self) {
+pub fn Climb.undo_word(edit self) {
   claim @moves == (old @moves)[..max((old @moves).size - 1, 0)] and @draft.is_empty()
   claim identical(@board, old @board)
 

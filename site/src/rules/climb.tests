@@ -66,13 +66,13 @@ test "a word that reaches the top is no dead end, even if no other could follow 
   expect Climb.replay(Board { ..board, top_row: 5 }, ["cat"]).moves.is_empty()
 }
 
-test "letters and words can be taken back, even when there are none" {
+test "letters can be deleted and words undone, even when there are none" {
   var climb = Climb.replay(sample(), ["cat"])
   climb.respell("do")
   climb.remove_letter()
   expect climb.draft == "d" and climb.ghost.holds.left_hand == at(6, 4)
   for _ in 0..2 {
-    climb.take_back()
+    climb.undo_word()
     climb.remove_letter()
     expect climb == Climb(sample())
   }

@@ -31,7 +31,7 @@ test "no unsuggested word is misspelled, which would let the real one through" {
   expect not is_unsuggested("puppet")
 }
 
-test "the words that the owner picked out are unsuggested, and are still words" {
+test "some coarse words and some abbreviations are unsuggested, and are still words" {
   coarse = "boob condom condoms nipple nipples queer sperm sperms wench wenches"
   for word in each(coarse, "fut jun mes mun nus qty").words() {
     expect is_unsuggested(word) and is_word(word)

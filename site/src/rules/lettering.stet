@@ -8,7 +8,7 @@ import ./props { Kind, Prop }
 import ./wall { Wall }
 
 pub const last_column = 12
-const attempts = 50
+const most_tries = 50
 
 // Letters are dealt from shuffled copies of this, which spreads the vowels evenly up the wall.
 const letter_bag = "aaaaeeeeeiiiooouusssttttrrrnnnllddppccmmghbfwyk"
@@ -20,17 +20,18 @@ pub data Recipe { verse: Text, seed: Int, missing_percent: Int, props: List<Kind
 // would go there instead.
 type Route { pose: Pose, pegs: Map<Spot, Letter> = Map(), banned: Set<(Spot, Letter)> = Set() }
 
-// The same recipe always gives the same wall. Returns none if no attempt could be climbed.
+// The same recipe always gives the same wall. Returns none if no try gave one that could be
+// climbed.
 pub fn letter_wall(recipe: Recipe) -> Wall? {
   var rng = random.new(recipe.seed)
-  for _ in 0..attempts {
-    if attempt(recipe, edit rng) is some(wall) { return wall }
+  for _ in 0..most_tries {
+    if try_lettering(recipe, edit rng) is some(wall) { return wall }
   }
 
   none
 }
 
-fn attempt(recipe: Recipe, edit rng: Rng) -> Wall? {
+fn try_lettering(recipe: Recipe, edit rng: Rng) -> Wall? {
   var route = Route { pose: Pose.start() }
   var bag = List<Letter>()
   for limb in Limb.all {

@@ -49,7 +49,7 @@ spec fn undo_and_redo(
 ) -> (Attempt?, Setbacks) {
   var setbacks = earlier, undone = climb
   setbacks.note_undo(before)
-  undone.take_back()
+  undone.undo_word()
   redone = setbacks.redo(Attempt { words: undone.words(), hints })
   (redone, setbacks)
 }

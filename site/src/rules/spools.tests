@@ -42,7 +42,7 @@ test "a spool avoids starting pegs and other spools, and an exact tie goes to th
   expect hang_spools(route[..7], 15) is none
 }
 
-// Follows the ticket's words, with a letter at a time and fractions of a row.
+// Follows the rule in README.md's Spools, with a letter at a time and fractions of a row.
 fn plainly_hung(wall: Wall) -> List<Spool> {
   var used = [at(3, 3), at(9, 3), at(4, 0), at(8, 0)].map(spot => spot), hung = List<Spool>()
   for (limb, share) in [
@@ -119,6 +119,6 @@ test "along a wandering climb, the spools taken and previewed agree with a plain
     words = if fetching.is_empty() { moves.map(move => move.word) } else { fetching }
     climb.respell(words[rng.below(words.size)])
     climb.play()
-    if climb.is_finished() or rng.below(4) == 0 { climb.take_back() }
+    if climb.is_finished() or rng.below(4) == 0 { climb.undo_word() }
   }
 }

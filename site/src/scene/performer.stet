@@ -55,7 +55,7 @@ pub fn Performer.has_caught_up(self, figures: [Figure]) -> Bool {
 // Returns true at the moment that a step lands.
 pub fn Performer.advance(edit self, figures: [Figure], seconds: F64) -> ignorable Bool {
   if figures.get(@index) != @goal {
-    // A word has been taken back, so the puppet slides straight to where it now belongs.
+    // A word has been undone, so the puppet slides straight to where it now belongs.
     @set_out(figures, figures.size - 1)
   } else if @progress == 1.0 {
     if @has_caught_up(figures) { return false }

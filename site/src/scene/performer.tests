@@ -33,7 +33,7 @@ test "a word lands one step for each letter" {
   expect landings == 4
 }
 
-test "a word that's taken back in mid-step doesn't make the puppet jump" {
+test "a word that's undone in mid-step doesn't make the puppet jump" {
   board = nights[0].wall().board
   at_start = figures_of(Climb(board))
   var performer = Performer.at_end_of(at_start)

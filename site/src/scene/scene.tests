@@ -36,7 +36,7 @@ test "on every night, the puppet and its ghost come to rest on their pegs, going
   }
 
   while climb.has_begun() {
-    climb.take_back()
+    climb.undo_word()
     come_to_rest(edit scene, climb, has_reduced_motion)
   }
 }
