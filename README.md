@@ -182,7 +182,7 @@ slower.
 | 85,000 random poses, over every day from 2027 to 2036 | | | never |
 
 The second row, and the first's poses and time, were measured once by a copy of the search, with a
-shorter list of unsuggested words. rules/advice.tests keeps their hardest poses.
+shorter list of unsuggested words. rules/hints.tests keeps their hardest poses.
 slow/hint_survey.stet repeats the third, so run it after changing the search or that list. It also
 looks for a hint that passes over a spool with a way up, and found none. About one pose in 7,000 on
 the nights is a trap, with words to spell and no way up.

@@ -3,9 +3,9 @@
 import parallel
 import random
 import time { Date }
-import /site/src/rules/advice { plan_hint }
 import /site/src/rules/climb { Climb }
 import /site/src/rules/dictionary { is_unsuggested }
+import /site/src/rules/hints { plan_hint }
 import /site/src/rules/levels { daily }
 import /site/src/rules/pose { Pose }
 import /site/src/rules/search { playable_moves, spell_out }

@@ -4,13 +4,13 @@ import widgets/tooltips
 import ./game
 import ./panel/header { Header }
 import ./panel/panel { Panel }
-import ./rules/advice
 import ./rules/dictionary { Letter }
+import ./rules/hints
 import ./stage { Stage, look_along }
 
 // Nothing looks for a way up without counting as a hint.
-claim never uses advice.plan_for except [game.give_hint]
-claim never uses advice.plan_hint except [game.give_hint]
+claim never uses hints.plan_for except [game.give_hint]
+claim never uses hints.plan_hint except [game.give_hint]
 
 // A click never leaves the focus on a button, so that Enter goes on meaning "climb".
 view Page() {

@@ -1,10 +1,12 @@
 // The climb that's under way, and everything that a player can do to it.
 import storage
 import ./remarks { Remark }
-import ./rules/advice { choices_for, glowing_spools, hinted_draft, plan_hint }
 import ./rules/climb { Climb }
 import ./rules/dictionary { Letter }
+import ./rules/glow { glowing_spools }
+import ./rules/hints { hinted_draft, plan_hint }
 import ./rules/levels { Level, nights }
+import ./rules/lights { choices_for }
 import ./rules/pose { Spot }
 import ./rules/progress { Attempt, Best, Hauls, Progress }
 import ./rules/search { playable_moves }

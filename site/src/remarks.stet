@@ -1,7 +1,7 @@
 // What the page says about the word that's being spelled.
-import ./rules/advice { Choice, has_lit_letter, is_promising, lights_lead_to_a_suggested_word }
 import ./rules/climb { Climb, LetterRefusal, WordRefusal }
 import ./rules/dictionary { longest_word, shortest_word }
+import ./rules/lights { Choice, has_lit_letter, has_suggestion, lights_lead_to_a_suggested_word }
 import ./rules/pose { Limb, Spot }
 import ./rules/search { Move, playable_moves }
 import ./rules/spools { Spool, previewed_spools, spool_count }
@@ -32,7 +32,7 @@ pub fn on_draft(climb: Climb, moves: [Move], spools: [Spool]) -> Remark {
     return Remark { text: "{word} {outcome(climb)}{spools_sentence(climb, spools)}", tone: :good }
   }
 
-  if is_promising(moves, climb.draft) {
+  if has_suggestion(moves, climb.draft) {
     return Remark { text: "Pick a lit letter for the {climb.ghost.next.label}." }
   }
 
@@ -51,7 +51,7 @@ pub proof fn asks_only_for_what_is_lit(climb: Climb, spools: [Spool]) {
   spec moves = playable_moves(climb.board, climb.pose())
   claim if on_draft(climb, moves, spools).text.starts_with("Pick a lit") { has_lit_letter(climb) }
 
-  if not climb.is_finished() and is_promising(moves, climb.draft) {
+  if not climb.is_finished() and has_suggestion(moves, climb.draft) {
     lights_lead_to_a_suggested_word(climb)
   }
 }

@@ -1,5 +1,6 @@
-import ./rules/advice { choices_for, glowing_spools }
 import ./rules/dictionary { is_unsuggested }
+import ./rules/glow { glowing_spools }
+import ./rules/lights { choices_for }
 import ./rules/samples { climb_on, wall_of }
 import ./rules/search { playable_moves, spell_out }
 import ./rules/sketches { at, sketch }

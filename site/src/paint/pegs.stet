@@ -1,6 +1,6 @@
 // The lettered pegs.
-import ../rules/advice { Choice }
 import ../rules/board { Board }
+import ../rules/lights { Choice }
 import ../scene/camera { Frame }
 import ../scene/point { Point, center_of, point }
 import ./brush { Brush, ink }

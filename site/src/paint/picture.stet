@@ -1,7 +1,7 @@
 // Puts the whole picture together, from the back to the front.
-import ../rules/advice { Choice }
 import ../rules/board { Board }
 import ../rules/climb { Climb }
+import ../rules/lights { Choice }
 import ../rules/pose { Limb, Pose }
 import ../rules/spools { Spool }
 import ../rules/wall { Wall }

@@ -91,3 +91,9 @@ const unsuggested_file: Str = embed "unsuggested_words.txt"
 const unsuggested_words: Set<Text> = Set.of(unsuggested_file.words().list().map(word => Text(word)))
 
 pub fn is_unsuggested(word: Str) -> Bool { unsuggested_words.has(word) }
+
+// Whether a word may be suggested to someone who has typed these letters: it's suggested, and it's
+// just those letters or begins with them.
+pub fn is_suggestion_for(word: Str, letters: Str) -> Bool {
+  word.starts_with(letters) and not is_unsuggested(word)
+}

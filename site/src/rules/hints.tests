@@ -102,14 +102,6 @@ test "a climb that has an unsuggested word still gets hints, which don't repeat 
   expect plan_for(climb, known) is some(plan) and plan[1] != "midgets"
 }
 
-test "no spool glows once the climb is over, though a word from the top could have taken it" {
-  climb = climb_on("night-1", "ripe tapir")
-  moves = playable_moves(climb.board, climb.pose())
-  in_reach = landings_of(climb.board, climb.pose(), moves[0].word.bytes)
-  expect in_reach.any(spool => not landings_so_far(climb).has(spool))
-  expect glowing_spools(climb, moves, in_reach).is_empty()
-}
-
 test "a hint keeps to the verse while the draft does, though another word would take a spool" {
   wall = nights[1].wall()
   var climb = Climb(wall.board), passed_over = 0

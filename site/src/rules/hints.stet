@@ -1,111 +1,16 @@
-// Help for a player who's stuck.
-import ./board { passes_through }
+// What a press of Hint spells, and the search for a way up that's behind it.
 import ./climb { Climb }
-import ./dictionary { Letter, are_letters, is_unsuggested, longest_word }
-import ./landings { landings_of, landings_so_far }
-import ./pose { Pose, Spot }
-import ./search { Move, playable_moves, spell_out }
+import ./dictionary { are_letters, is_suggestion_for, is_unsuggested }
+import ./glow { glowing_spools }
+import ./landings { landings_of }
+import ./pose { Pose }
+import ./search { Move, spell_out }
 import ./spools { Spool, would_take }
 import ./wall { Wall, is_solution, reaches_top }
 
 // A search for a way up gives up after trying this many poses, so that the page can't hang. Most
 // need fewer than ten, and the hardest that's known needs about a thousand.
 const search_budget = 2000
-
-// Whether these letters are a move that may be suggested, or can still become one.
-pub fn is_promising(moves: [Move], letters: Str) -> Bool {
-  claim result == any move in moves {
-    letters.bytes.is_prefix_of(move.word.bytes) and not is_unsuggested(move.word)
-  }
-
-  moves.any(move => move.word.starts_with(letters) and not is_unsuggested(move.word))
-}
-
-// A letter that can be typed next, and the peg that it would take.
-pub data Choice { letter: Letter, spot: Spot, is_lit: Bool }
-
-pub fn choices_for(climb: Climb, moves: [Move]) -> List<Choice> {
-  claim every choice in result {
-    climb.board.choose(climb.ghost, choice.letter) == choice.spot
-  }
-
-  // Every letter that could be typed is offered, and no other.
-  spec has_room = not climb.is_finished() and climb.draft.size < longest_word
-  claim every letter: Letter {
-    (any choice in result { choice.letter == letter })
-      == (has_room and climb.board.step(climb.ghost, letter) is not none)
-  }
-
-  // A peg is lit exactly when one of the moves that isn't unsuggested goes on with its letter.
-  claim every choice in result {
-    choice.is_lit == any move in moves {
-      (climb.draft.bytes + [choice.letter]).is_prefix_of(move.word.bytes)
-        and not is_unsuggested(move.word)
-    }
-  }
-
-  if climb.is_finished() or climb.draft.size >= longest_word { return [] }
-  climb.board.targets(climb.ghost).map((letter, spot) => {
-    Choice { letter, spot, is_lit: is_promising(moves, "{climb.draft}{Char(letter)}") }
-  })
-}
-
-pub spec fn has_lit_letter(climb: Climb) -> Bool {
-  any choice in choices_for(climb, playable_moves(climb.board, climb.pose())) { choice.is_lit }
-}
-
-// Following the lights never leaves a player with only unsuggested words to finish. Either they've
-// spelled some other word that can be climbed, or another letter is lit.
-pub proof fn lights_lead_to_a_suggested_word(climb: Climb) {
-  spec moves = playable_moves(climb.board, climb.pose())
-
-  require not climb.is_finished() and is_promising(moves, climb.draft)
-
-  claim (climb.refusal() is none and not is_unsuggested(climb.draft)) or has_lit_letter(climb)
-
-  prove every move in moves {
-    is_ahead = climb.draft.bytes.is_prefix_of(move.word.bytes) and move.word != climb.draft
-    if is_ahead and not is_unsuggested(move.word) { has_lit_letter(climb) }
-  } by {
-    next_letter_is_lit(climb, move)
-  }
-}
-
-proof fn next_letter_is_lit(climb: Climb, move: Move) {
-  require playable_moves(climb.board, climb.pose()).has(move) and not is_unsuggested(move.word)
-  require climb.draft.bytes.is_prefix_of(move.word.bytes) and move.word != climb.draft
-  require not climb.is_finished()
-  claim has_lit_letter(climb)
-
-  letter = move.word.bytes[climb.draft.size]
-  passes_through(climb.board, climb.pose(), move.word.bytes)
-  prove move.word.bytes[..climb.draft.size + 1] == climb.draft.bytes + [letter]
-  prove climb.board.step(climb.ghost, letter) is not none
-}
-
-// Whether a word may be suggested, and is the draft or begins with it.
-fn goes_on_from_draft(climb: Climb, word: Str) -> Bool {
-  word.starts_with(climb.draft) and not is_unsuggested(word)
-}
-
-// `moves` are the words that can be played from the puppet's pose, were the climb to go on.
-pub fn glowing_spools(climb: Climb, moves: [Move], spools: [Spool]) -> List<Spool> {
-  claim every spool: Spool {
-    result.has(spool)
-      == (spools.has(spool) and not climb.is_finished() and any move in moves {
-        climb.draft.bytes.is_prefix_of(move.word.bytes)
-          and not is_unsuggested(move.word)
-          and would_take(climb, move.word, spool)
-      })
-  }
-
-  if climb.is_finished() { return [] }
-  made = landings_so_far(climb)
-  ahead = moves
-    .filter(move => goes_on_from_draft(climb, move.word))
-    .flat_map(move => landings_of(climb.board, climb.pose(), move.word.bytes))
-  spools.filter(spool => not made.has(spool) and ahead.has(spool))
-}
 
 // Whether a plan begins with the words that have been climbed, and goes on from there to the top.
 pub fn completes(plan: [Text], climb: Climb) -> Bool {
@@ -191,7 +96,7 @@ fn plan_for_spool(climb: Climb, moves: [Move], spools: [Spool], known: [Text]) -
 }
 
 fn fetches(climb: Climb, word: Str, spools: [Spool]) -> Bool {
-  goes_on_from_draft(climb, word)
+  is_suggestion_for(word, climb.draft)
     and landings_of(climb.board, climb.pose(), word.bytes).any(landing => spools.has(landing))
 }
 
