@@ -5,7 +5,7 @@ import random
 import time { Date }
 import /site/src/rules/climb { Climb }
 import /site/src/rules/dictionary { is_unsuggested }
-import /site/src/rules/hints { plan_hint }
+import /site/src/rules/hints { plan_for_hint }
 import /site/src/rules/levels { daily }
 import /site/src/rules/pose { Pose }
 import /site/src/rules/search { playable_moves, spell_out }
@@ -58,7 +58,7 @@ fn survey(date: Date) -> Findings {
       climb.play() catch _ { break }
       if climb.is_finished() { break }
       findings.hints += 1
-      if plan_hint(wall, climb, playable_moves(board, climb.pose()), []) is some(plan) {
+      if plan_for_hint(wall, climb, playable_moves(board, climb.pose()), []) is some(plan) {
         if after_fetching(wall, climb, plan[climb.moves.size]) is not none {
           findings.fetches += 1
         } else if plan != wall.verse and has_spool_on_a_way_up(wall, climb) {

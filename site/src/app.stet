@@ -9,8 +9,8 @@ import ./rules/hints
 import ./stage { Stage, look_along }
 
 // Nothing looks for a way up without counting as a hint.
-claim never uses hints.plan_for except [game.give_hint]
-claim never uses hints.plan_hint except [game.give_hint]
+claim never uses hints.plan_ignoring_spools except [game.give_hint]
+claim never uses hints.plan_for_hint except [game.give_hint]
 
 // A click never leaves the focus on a button, so that Enter goes on meaning "climb".
 view Page() {

@@ -4,7 +4,7 @@ import ./remarks { Remark }
 import ./rules/climb { Climb }
 import ./rules/dictionary { Letter }
 import ./rules/glow { glowing_spools }
-import ./rules/hints { hinted_draft, plan_hint }
+import ./rules/hints { hinted_draft, plan_for_hint }
 import ./rules/levels { Level, nights }
 import ./rules/lights { choices_for }
 import ./rules/pose { Spot }
@@ -212,7 +212,7 @@ pub fn give_hint() {
 
 // Spells one more letter of a word that leads to the top, or says why it doesn't.
 fn show_hint() {
-  found = plan_hint(@wall, @climb, @moves, @plan) else {
+  found = plan_for_hint(@wall, @climb, @moves, @plan) else {
     refuse(remarks.complaint("The puppet can't see a way up from here. Undo a word."))
     return
   }

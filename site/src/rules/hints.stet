@@ -1,4 +1,5 @@
-// What a press of Hint spells, and the search for a way up that's behind it.
+// What a press of Hint spells, and the search for a way up that's behind it. A plan is a
+// whole climb's words, from the floor to the top.
 import ./climb { Climb }
 import ./dictionary { are_letters, is_suggestion_for, is_unsuggested }
 import ./glow { glowing_spools }
@@ -12,44 +13,9 @@ import ./wall { Wall, is_solution, reaches_top }
 // need fewer than ten, and the hardest that's known needs about a thousand.
 const search_budget = 2000
 
-// Whether a plan begins with the words that have been climbed, and goes on from there to the top.
-pub fn completes(plan: [Text], climb: Climb) -> Bool {
-  spec goes_on = climb.words().is_prefix_of(plan) and plan.size > climb.moves.size
-  claim result == (goes_on and is_solution(climb.board, plan))
-  claim if result { reaches_top(climb.board, plan) }
-
-  done = climb.moves.size
-  plan.size > done and plan[..done] == climb.words() and is_solution(climb.board, plan)
-}
-
-fn may_suggest(plan: [Text], climb: Climb) -> Bool {
-  completes(plan, climb) and not plan[climb.moves.size..].any(word => is_unsuggested(word))
-}
-
-// A whole climb for hints to follow. It goes on from the draft if it can. It's the `known` plan
-// wherever that will do, so a run of hints can't lead in a circle.
-pub fn plan_for(climb: Climb, known: [Text]) -> List<Text>? {
-  claim if result is some(plan) { completes(plan, climb) }
-  claim if may_suggest(known, climb) { result is not none }
-
-  // A hint never spells an unsuggested word, whatever the player has typed or climbed.
-  claim if result is some(plan) {
-    every at in climb.moves.size..plan.size { not is_unsuggested(plan[at]) }
-  }
-
-  is_on_plan = may_suggest(known, climb)
-  if is_on_plan and known[climb.moves.size].starts_with(climb.draft) { return known }
-  onward = find_way_up(climb, word => word.starts_with(climb.draft))
-  if onward is some(plan) and may_suggest(plan, climb) { return plan }
-  if is_on_plan { return known }
-  if climb.draft.is_empty() { return none }
-  fresh = try find_way_up(climb, _ => true)
-  if may_suggest(fresh, climb) { fresh } else { none }
-}
-
-// The plan for a press of Hint: the verse, or else a way to a spool, or else any way up.
+// The plan that a press of Hint follows: the verse, or else one that takes a spool, or else any.
 // `last` is the plan that the press before it followed.
-pub fn plan_hint(wall: Wall, climb: Climb, moves: [Move], last: [Text]) -> List<Text>? {
+pub fn plan_for_hint(wall: Wall, climb: Climb, moves: [Move], last: [Text]) -> List<Text>? {
   claim if result is some(plan) { completes(plan, climb) }
   claim if result is some(plan) {
     every at in climb.moves.size..plan.size { not is_unsuggested(plan[at]) }
@@ -62,22 +28,24 @@ pub fn plan_hint(wall: Wall, climb: Climb, moves: [Move], last: [Text]) -> List<
 
   // Spools never cost a hint, and change it only to a word that goes on from the draft and takes
   // one.
-  spec usual = plan_for(climb, if is_on_verse { wall.verse } else { last })
+  spec usual = plan_ignoring_spools(climb, if is_on_verse { wall.verse } else { last })
   claim result == usual
     or (result is some(plan)
       and plan[next].starts_with(climb.draft)
       and any spool in wall.spools { would_take(climb, plan[next], spool) })
 
-  if not completes(wall.verse, climb) {
-    return plan_for_spool(climb, moves, wall.spools, last) else plan_for(climb, last)
+  words_follow_verse = completes(wall.verse, climb)
+  if words_follow_verse and wall.verse[climb.moves.size].starts_with(climb.draft) {
+    return wall.verse
   }
 
-  if wall.verse[climb.moves.size].starts_with(climb.draft) { return wall.verse }
-  plan_for_spool(climb, moves, wall.spools, last) else plan_for(climb, wall.verse)
+  plan_taking_spool(climb, moves, wall.spools, last)
+    else plan_ignoring_spools(climb, if words_follow_verse { wall.verse } else { last })
 }
 
-// A whole climb whose next word takes a glowing spool. It's the `known` one if that will do.
-fn plan_for_spool(climb: Climb, moves: [Move], spools: [Spool], known: [Text]) -> List<Text>? {
+// Hint's second choice, a plan whose next word takes a glowing spool. It's the `known` one if that
+// will do.
+fn plan_taking_spool(climb: Climb, moves: [Move], spools: [Spool], known: [Text]) -> List<Text>? {
   claim if result is some(plan) {
     may_suggest(plan, climb)
       and plan[climb.moves.size].starts_with(climb.draft)
@@ -100,12 +68,47 @@ fn fetches(climb: Climb, word: Str, spools: [Spool]) -> Bool {
     and landings_of(climb.board, climb.pose(), word.bytes).any(landing => spools.has(landing))
 }
 
+// Hint's last choice, any plan at all. It goes on from the draft if it can. It's the `known` plan
+// wherever that will do, so a run of hints can't lead in a circle.
+pub fn plan_ignoring_spools(climb: Climb, known: [Text]) -> List<Text>? {
+  claim if result is some(plan) { completes(plan, climb) }
+  claim if may_suggest(known, climb) { result is not none }
+
+  // A hint never spells an unsuggested word, whatever the player has typed or climbed.
+  claim if result is some(plan) {
+    every at in climb.moves.size..plan.size { not is_unsuggested(plan[at]) }
+  }
+
+  is_on_plan = may_suggest(known, climb)
+  if is_on_plan and known[climb.moves.size].starts_with(climb.draft) { return known }
+  onward = find_way_up(climb, word => word.starts_with(climb.draft))
+  if onward is some(plan) and may_suggest(plan, climb) { return plan }
+  if is_on_plan { return known }
+  if climb.draft.is_empty() { return none }
+  fresh = try find_way_up(climb, _ => true)
+  if may_suggest(fresh, climb) { fresh } else { none }
+}
+
+// Whether a plan begins with the words that have been climbed, and goes on from there to the top.
+pub fn completes(plan: [Text], climb: Climb) -> Bool {
+  spec goes_on = climb.words().is_prefix_of(plan) and plan.size > climb.moves.size
+  claim result == (goes_on and is_solution(climb.board, plan))
+  claim if result { reaches_top(climb.board, plan) }
+
+  done = climb.moves.size
+  plan.size > done and plan[..done] == climb.words() and is_solution(climb.board, plan)
+}
+
+fn may_suggest(plan: [Text], climb: Climb) -> Bool {
+  completes(plan, climb) and not plan[climb.moves.size..].any(word => is_unsuggested(word))
+}
+
 // Undoing words always brings hints back, since there's a plan anywhere along the verse.
 pub proof fn hints_never_fail_on_the_verse(wall: Wall, climb: Climb, moves: [Move], last: [Text]) {
   require identical(climb.board, wall.board)
   require climb.words().is_prefix_of(wall.verse) and climb.moves.size < wall.verse.size
-  claim plan_for(climb, wall.verse) is not none
-  claim plan_hint(wall, climb, moves, last) is not none
+  claim plan_ignoring_spools(climb, wall.verse) is not none
+  claim plan_for_hint(wall, climb, moves, last) is not none
 }
 
 type Trail { words: List<Text>, pose: Pose }

@@ -15,7 +15,7 @@ test "the plan is the verse for as long as the climb keeps to it" {
   wall = nights[1].wall()
   var climb = Climb.replay(wall.board, ["your"])
   climb.respell("st")
-  expect plan_for(climb, wall.verse) == wall.verse
+  expect plan_ignoring_spools(climb, wall.verse) == wall.verse
 }
 
 test "a plan goes on from the player's own letters, on every night" {
@@ -23,17 +23,17 @@ test "a plan goes on from the player's own letters, on every night" {
   var climb = Climb(wall.board)
   moves = playable_moves(wall.board, climb.pose()).filter(move => move.word[0] != wall.verse[0][0])
   climb.respell(moves[0].word.first_bytes(2))
-  expect plan_for(climb, wall.verse) is some(plan) and plan[0].starts_with(climb.draft)
+  expect plan_ignoring_spools(climb, wall.verse) is some(plan) and plan[0].starts_with(climb.draft)
 }
 
 test "there's no plan if the top is out of reach, or has been reached" {
   wall = nights[0].wall()
-  expect plan_for(Climb(Board { ..wall.board, top_row: 30 }), wall.verse) is none
-  expect plan_for(Climb.replay(wall.board, wall.verse), wall.verse) is none
+  expect plan_ignoring_spools(Climb(Board { ..wall.board, top_row: 30 }), wall.verse) is none
+  expect plan_ignoring_spools(Climb.replay(wall.board, wall.verse), wall.verse) is none
 }
 
 fn hint_on(wall: Wall, climb: Climb, last: [Text]) -> List<Text> {
-  plan_hint(wall, climb, playable_moves(wall.board, climb.pose()), last)
+  plan_for_hint(wall, climb, playable_moves(wall.board, climb.pose()), last)
     else panic("no way up after {climb.words().join(" ")}")
 }
 
@@ -81,25 +81,26 @@ test "there's a hint on a wall whose only way up is narrow" {
     ("2033-09-23", "imago pastel"),
     ("2035-05-16", "bled wanly tan get"),
   )
-  expect plan_for(climb_on(id, words), []) is not none
+  expect plan_ignoring_spools(climb_on(id, words), []) is not none
 }
 
 test "there's no hint in a trap, where words can be spelled but none leads on" {
   var climb = climb_on("2029-12-23", "cow")
-  expect plan_for(climb, []) is none
+  expect plan_ignoring_spools(climb, []) is none
   climb.undo_word()
-  expect plan_for(climb, []) is not none
+  expect plan_ignoring_spools(climb, []) is not none
 }
 
 test "a hint doesn't spell a slur, even where that climbs furthest" {
-  expect plan_for(climb_on("2027-03-16", "seem"), []) is some(plan) and plan[1] != "midgets"
+  expect plan_ignoring_spools(climb_on("2027-03-16", "seem"), []) is some(plan)
+    and plan[1] != "midgets"
 }
 
 test "a climb that has an unsuggested word still gets hints, which don't repeat it after an undo" {
   var climb = climb_on("2027-03-16", "seem midgets")
-  known = plan_for(climb, []) else panic("there's no plan")
+  known = plan_ignoring_spools(climb, []) else panic("there's no plan")
   climb.undo_word()
-  expect plan_for(climb, known) is some(plan) and plan[1] != "midgets"
+  expect plan_ignoring_spools(climb, known) is some(plan) and plan[1] != "midgets"
 }
 
 test "a hint keeps to the verse while the draft does, though another word would take a spool" {
@@ -125,15 +126,15 @@ test "off the verse, a hint heads for a spool from every draft where one glows" 
   wall = nights[night - 1].wall()
   var climb = climb_on("night-{night}", words), tried = 0
   moves = playable_moves(wall.board, climb.pose())
-  usual = plan_for(climb, []) else panic("there's no plan")
+  usual = plan_ignoring_spools(climb, []) else panic("there's no plan")
   for draft in Set.of(
     moves.flat_map(move => [0, 1, 3].map(size => Text(move.word.first_bytes(size))))
   ) {
     climb.respell(draft)
     if words.is_empty() and wall.verse[0].starts_with(draft) { continue }
-    plan = plan_hint(wall, climb, moves, usual)
+    plan = plan_for_hint(wall, climb, moves, usual)
     if glowing_spools(climb, moves, wall.spools).is_empty() {
-      expect plan == plan_for(climb, if words.is_empty() { wall.verse } else { usual })
+      expect plan == plan_ignoring_spools(climb, if words.is_empty() { wall.verse } else { usual })
     } else {
       climb.respell((plan else panic("there's no plan"))[climb.moves.size])
       expect climb.draft.starts_with(draft) and not previewed_spools(climb, wall.spools).is_empty()
@@ -150,5 +151,5 @@ test "a spool that only a trap would take isn't hinted, though it glows" {
   spools = landings_of(climb.board, climb.pose(), "cow".bytes)[2..]
   climb.respell("cow")
   expect glowing_spools(climb, moves, spools) == spools
-  expect plan_for_spool(climb, moves, spools, []) is none
+  expect plan_taking_spool(climb, moves, spools, []) is none
 }
