@@ -17,7 +17,9 @@ pub Attempt is Json
 pub Best is Json
 pub Progress is Json
 
-// A tab left open from before `restarts` doesn't save it, but only Start over lowers the hints.
+// Whether Start over has been pressed since `earlier` was saved. A rise in `restarts` shows that.
+// But a tab may still be running an older version of the page, which doesn't save `restarts`. Its
+// Start over shows only as a fall in the hints, which nothing else lowers.
 pub fn Attempt.has_restarted_since(self, earlier: Attempt) -> Bool {
   @restarts > earlier.restarts or @hints < earlier.hints
 }

@@ -3,20 +3,25 @@ import ./climb { Climb, saved_climb_comes_back }
 import ./progress { Attempt }
 import ./spools { Spool, taken_spools }
 
-// Each entry has just the words and the hints that one press dropped, and the newest is last. They
-// follow on from the climb as those presses left it, so any other change to its words ends them.
-pub type Setbacks { pub readonly dropped: List<Attempt> = [] }
+// What one press dropped.
+pub data Setback { words: List<Text>, hints: u32 }
+
+// The newest is last. They follow on from the climb as those presses left it, so any other change
+// to its words ends them.
+pub type Setbacks { pub readonly dropped: List<Setback> = [] }
 
 pub fn Setbacks.new() -> Setbacks { Setbacks {} }
 
 // Undoing a word leaves the hints counted, so there are none to bring back.
 pub fn Setbacks.note_undo(edit self, before: Attempt) {
-  if before.words.last() is some(word) { @dropped.push(Attempt { words: [word] }) }
+  if before.words.last() is some(word) { @dropped.push(Setback { words: [word], hints: 0 }) }
 }
 
 // There may be nothing to drop, if another tab has started over while this one was asking.
 pub fn Setbacks.note_start_over(edit self, before: Attempt) {
-  if not before.words.is_empty() or before.hints > 0 { @dropped.push(before) }
+  if not before.words.is_empty() or before.hints > 0 {
+    @dropped.push(Setback { words: before.words, hints: before.hints })
+  }
 }
 
 // Takes back the newest setback, and gives the attempt that results.
