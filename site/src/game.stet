@@ -1,5 +1,5 @@
-// The climb that's under way, and everything that a player can do to it.
-import storage
+// The climb that's under way, and everything that a player can do to it. saves.stet keeps it,
+// and the few functions at the end of this file join the two.
 import ./remarks { Remark }
 import ./rules/climb { Climb }
 import ./rules/dictionary { Letter }
@@ -8,29 +8,29 @@ import ./rules/hints { hinted_draft, plan_for_hint }
 import ./rules/levels { Level, nights }
 import ./rules/lights { choices_for }
 import ./rules/pose { Spot }
-import ./rules/progress { Attempt, Best, Hauls, Progress }
+import ./rules/progress { Attempt, Best }
 import ./rules/search { playable_moves }
 import ./rules/setbacks { Setbacks }
 import ./rules/spools { taken_spools }
 import ./rules/stars { Result, count_hint }
+import ./saves { saved_game }
 import ./sound
 
-live saved = storage.slot("progress", Progress(), on.outside_change: catch_up())
-pub live records = @saved.value
-live saved_hauls = storage.slot("spools", Hauls())
-pub live hauls = @saved_hauls.value
-
-pub var level = levels.find(@records.current) else nights[0]
+live saved = saved_game(on.load: resume())
+pub live records = @saved.records
+pub live hauls = @saved.hauls
+pub live level = @saved.level
 pub live wall = @level.wall()
-pub var climb = Climb.replay(@wall.board, @records.attempt(@level.id).words)
-var hints = @records.attempt(@level.id).hints
-var restarts = @records.attempt(@level.id).restarts
 
-// What was saved for this wall when this tab last read or wrote it.
-var seen = @records.attempt(@level.id)
+// It's at the floor only until `open_page` has run.
+pub var climb = Climb(@wall.board)
 
 // The wall that's drawn is the one that's being climbed.
 tested claim @climb.board == @wall.board
+
+// Every change is saved at once, so the counts are the save's own. The words are the climb's, since
+// a save may hold some that the rules refuse.
+live attempt = Attempt { ..@saved.attempt, words: @climb.words() }
 
 // The climb that hints have been following.
 var plan = @wall.verse
@@ -60,84 +60,26 @@ live prompt = if @is_newcomer {
 
 pub live remark = @reply else @prompt
 pub live rows_left = Int(@wall.board.top_row) - @pose.hand_row()
-pub live result = Result { words: @climb.moves.size, par: @wall.par(), hints: @hints }
+pub live result = result_of(@attempt)
 
-// Goes to a wall, at the place where the puppet was left on it.
-pub fn open(chosen: Level) {
-  @saved.change(it => it.current = chosen.id)
-  if chosen == @level {
-    catch_up()
-  } else {
-    @level = chosen
-    resume_saved()
-  }
-}
-
-fn resume(attempt: Attempt) {
-  @climb = Climb.replay(@wall.board, attempt.words)
-  @hints = attempt.hints
-  @restarts = attempt.restarts
-  @plan = @wall.verse
-  @reply = none
-}
-
-fn resume_saved() {
-  @seen = @records.attempt(@level.id)
-  resume(@seen)
-  @setbacks = Setbacks()
-  record_haul()
-}
-
-// Opening a finished climb counts too, since it may have been saved before there were spools.
-fn record_haul() {
-  (id, count) = (@level.id, @taken.size)
-  if @climb.is_finished() { @saved_hauls.change(it => it.record(id, count)) }
-}
-
-task record_first_haul { record_haul() }
-
-// Follows what another tab has done on this wall. The draft, Hint's answer and Redo are kept
-// unless the puppet has moved, or the climb that they belong to has been dropped.
-fn catch_up() {
-  newest = @records.attempts.get(@level.id) else return
-  if newest.words == @seen.words and not newest.has_restarted_since(@seen) {
-    @seen = newest
-    @hints = newest.hints
-    @restarts = newest.restarts
-  } else {
-    resume_saved()
-  }
-}
-
-fn current_attempt() -> Attempt {
-  Attempt { words: @climb.words(), hints: @hints, restarts: @restarts }
-}
-
-fn save() {
-  (id, attempt, expected) = (@level.id, current_attempt(), @seen)
-  best = Best { stars: @result.stars(), words: @result.words }
-  is_finished = @climb.is_finished()
-  is_saved = @saved.change(it => {
-    it.current = id
-    if not it.record_attempt(id, attempt, seen: expected) { return false }
-    if is_finished { it.record_finish(id, best) }
-    true
-  })
-
-  if is_saved {
-    @seen = attempt
-    record_haul()
-  } else {
-    // A tab that the browser has frozen doesn't hear of other tabs' saves.
-    resume_saved()
-    refuse(remarks.complaint("This climb has changed in another tab. Carry on from here."))
-  }
+fn result_of(marked: Attempt) -> Result {
+  Result { words: marked.words.size, par: @wall.par(), hints: marked.hints }
 }
 
 fn refuse(take reason: Remark) {
   @reply = reason
   sound.refuse()
 }
+
+// Puts the puppet where these words lead from the floor, with no draft.
+fn replay(words: [Text]) {
+  @climb = Climb.replay(@wall.board, words)
+  @plan = @wall.verse
+  @reply = none
+}
+
+// Goes to a wall, at the place where the puppet was left on it.
+pub fn open(chosen: Level) { @saved.open(chosen) }
 
 pub fn add_letter(letter: Letter) {
   limb = @climb.ghost.next
@@ -180,25 +122,26 @@ pub fn play() {
 
   @reply = none
   @setbacks = Setbacks()
-  save()
+  save(@attempt)
 }
 
 pub fn undo_word() {
   @reply = none
-  @setbacks.note_undo(current_attempt())
+  @setbacks.note_undo(@attempt)
   @climb.undo_word()
-  save()
+  save(@attempt)
 }
 
 pub fn start_over() {
-  @setbacks.note_start_over(current_attempt())
-  resume(Attempt { restarts: @restarts.saturating_add(1) })
-  save()
+  @setbacks.note_start_over(@attempt)
+  replay([])
+  save(Attempt { restarts: @attempt.restarts.saturating_add(1) })
 }
 
 pub fn redo() {
-  resume(@setbacks.redo(current_attempt()) else return)
-  save()
+  redone = @setbacks.redo(@attempt) else return
+  replay(redone.words)
+  save(redone)
 }
 
 // Every press is saved, even if the count is as it was. That's how a tab that has slept finds out
@@ -206,8 +149,8 @@ pub fn redo() {
 pub fn give_hint() {
   before = copy @climb.draft
   show_hint()
-  @hints = count_hint(@hints, changes_draft: @climb.draft != before)
-  save()
+  count = count_hint(@attempt.hints, changes_draft: @climb.draft != before)
+  save(Attempt { ..@attempt, hints: count })
 }
 
 // Spells one more letter of a word that leads to the top, or says why it doesn't.
@@ -225,4 +168,30 @@ fn show_hint() {
   } else {
     @climb.respell(draft)
   }
+}
+
+// This runs before anything is drawn.
+task open_page { @saved.load() }
+
+// Takes up the saved climb, on opening the page or a wall, or after another tab has changed it.
+fn resume() {
+  replay(@saved.attempt.words)
+  @setbacks = Setbacks()
+
+  // Opening a finished climb counts too, since it may have been saved before there were spools.
+  record_haul()
+}
+
+// The climb has already been brought to the words in `changed`.
+fn save(changed: Attempt) {
+  best = Best { stars: result_of(changed).stars(), words: changed.words.size }
+  if @saved.save(changed, if @climb.is_finished() { best } else { none }) {
+    record_haul()
+  } else {
+    refuse(remarks.complaint("This climb has changed in another tab. Carry on from here."))
+  }
+}
+
+fn record_haul() {
+  if @climb.is_finished() { @saved.record_haul(@taken.size) }
 }

@@ -57,3 +57,17 @@ test "a finish that's refused in a tab that slept sets no record" {
   climb(tab, "puppet")
   expect score(tab).spools == 0 and listed_walls(tab)[0] == "The Floor: ★☆☆ 9 words"
 }
+
+test "a tab that slept through a save on another wall still counts a hint, and clears the count" {
+  set_time_limit(2m)
+  tab = open_game()
+  climb(tab, "wake")
+  for (button, count, elsewhere) in [("Hint", 1, "night-2"), ("Start over", 0, "night-3")] {
+    saved = tab.stored(:local, "progress") else panic("nothing is saved")
+    newer = saved.replace(`"attempts":{`, `"attempts":{"` + elsewhere + `":{"hints":1},`)
+    expect newer != saved
+    tab.store(:local, "progress", newer, is_heard: false)
+    tab.click(button)
+    expect score(tab).hints == count
+  }
+}
