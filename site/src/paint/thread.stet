@@ -1,16 +1,17 @@
 // The spools of thread, on the wall and on a limb.
 import math { tau }
-import ../rules/board { Board }
 import ../rules/pose { Limb }
 import ../rules/spools { Spool }
 import ../scene/figure { Figure }
 import ../scene/point { Point, center_of, point }
 import ./brush { Brush, ink }
-import ./pegs { paint_plain_peg }
 import ./puppet { color_of }
 
 // A spool hangs just under its peg, where it hides no letter and touches no other peg.
 const drop = point(0.0, 46.0)
+
+// A spool's rays can cover part of a peg whose center is nearer to it than this.
+pub const rays_clearance = 75.0
 
 const flanges = "M-19-17H19V-12H-19ZM-19 12H19V17H-19Z"
 const thread = "M-15-12H15V12H-15Z"
@@ -23,8 +24,10 @@ table initials_of(limb: Limb) -> Str {
   :right_foot => "RF"
 }
 
-// Draws a spool and its peg. One that the ghost has picked up is only an outline.
-pub fn paint_hanging(brush: Brush, board: Board, spool: Spool, is_previewed: Bool) {
+pub fn hanging_place(spool: Spool) -> Point { center_of(spool.spot) + drop }
+
+// Draws a spool, on a thread from its peg. One that the ghost has picked up is only an outline.
+pub fn paint_hanging(brush: Brush, spool: Spool, is_previewed: Bool) {
   (peg, color) = (center_of(spool.spot), color_of(spool.limb))
   brush.line([peg, peg + drop], 8.0, color)
   brush.placed(peg + drop, () => {
@@ -37,30 +40,20 @@ pub fn paint_hanging(brush: Brush, board: Board, spool: Spool, is_previewed: Boo
 
     brush.label(initials_of(spool.limb), Point {}, 19.0, if is_previewed { color } else { ink })
   })
-
-  if board.pegs.get(spool.spot) is some(letter) { paint_plain_peg(brush, peg, letter) }
 }
 
 // A lit peg has a soft, round halo, so a spool's glow is a star with sharp rays.
-pub fn paint_rays(brush: Brush, board: Board, spool: Spool, seconds: F64) {
+pub fn paint_rays(brush: Brush, spool: Spool, seconds: F64) {
   corners = List.filled_by(24, i => {
     (angle, reach) = (tau * F64(i) / 24.0, if i % 2 == 0 { 41.0 } else { 26.0 })
     "{reach * angle.sin()} {reach * angle.cos()}"
   })
 
   star = "M{corners.join("L")}Z"
-  middle = center_of(spool.spot) + drop
-  brush.placed(middle, () => {
+  brush.placed(hanging_place(spool), () => {
     brush.stroke(star, 4.0, color_of(spool.limb))
     brush.fill(star, "white")
   }, angle: 0.3 * seconds)
-
-  // The rays pass behind the pegs around them.
-  for spot, letter in board.pegs {
-    if (center_of(spot) - middle).length() < 75.0 {
-      paint_plain_peg(brush, center_of(spot), letter)
-    }
-  }
 }
 
 // It's threaded on the forearm or the shin, `share` of the way to the end, and needs no initials.
