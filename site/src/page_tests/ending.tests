@@ -76,3 +76,20 @@ test "a worse climb leaves the best one on record, and the ending leads to the n
   expect listed_walls(tab)[..2]
     == ["The Floor: ★★★ 3 words, 4 of 4 spools", "The Paint Shelf: Not climbed"]
 }
+
+test "the first climb in README.md goes as it's shown there" {
+  set_time_limit(2m)
+  tab = open_game()
+  for (word, said, rows, words, spools) in [
+    ("wake", "WAKE climbs 1 row. It takes 2 spools.", 5, 1, 2),
+    ("little", "LITTLE climbs 4 rows. It takes 2 spools.", 1, 2, 4),
+    ("puppet", "PUPPET reaches the workbench!", 0, 3, 4),
+  ] {
+    spell(tab, word)
+    expect remark(tab) == said
+    tab.press("enter")
+    expect score(tab) == Score { rows, words, par: 4, spools }
+  }
+
+  expect tab.is_visible("Home in 3 words") and tab.count(css(".earned")) == 3
+}
