@@ -221,8 +221,13 @@ These are about one save at a time. See Limits for two at once.
   top be reached from every pose that has a playable word.
 - A half-spelled word isn't saved. It's lost at a reload or a change of wall, though any hints that
   it took stay counted.
-- The unsuggested words were picked by hand, and some may be missing.
+- The unsuggested words were picked by hand, so some coarse words are still lit and hinted. PRICK is
+  lit on Night 1, for example, and Hint spells RECTUM on 2027-03-31, after PALLS and MINTED.
 - On a phone, a peg in reach is now and then off the screen. Its key still works.
+- On an upright phone, a touch in the top 11 pixels or so of the picture can open the list of walls.
+- On a short screen, such as 375 by 553 or 640 by 360, Hint and the buttons beside it have to be
+  scrolled to.
+- On a phone, Copy result's notice covers those buttons and part of Next night for some seconds.
 - A glow looks one word ahead, so the word that takes the spool may lead into a trap.
 - A browser that's killed can lose its last minute of saves.
 - If two tabs save at the same instant, one save can be lost, with no warning.
