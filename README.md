@@ -143,14 +143,15 @@ undone or dropped later. With no word and no star, it says "Not climbed". One th
 at, or typed on, goes when its day ends.
 
 Tabs that are on the same wall share one climb, but each has its own draft, its own answer from Hint
-and its own presses to redo. When one tab changes the wall's words or starts over, the others lose
+and its own presses to redo. When one tab changes the climbed words or starts over, the others lose
 all three, since those no longer follow on from the climb. Another tab's Hint leaves them alone, as
 does anything done on another wall.
 
 A browser may put a tab to sleep, so that it misses a change to the climb. The next press there that
 would be saved only brings it up to date, and the page says that the climb has changed in another
 tab. That tab then loses the same three things, and a press of Hint gives no answer and isn't
-counted. A Start over clears its draft even if the climb has since come to look as it did.
+counted. A Start over that it slept through counts as a change, even if the words and the hints have
+since come back to what they were.
 
 ## What is proved, and what is only tested
 
@@ -228,7 +229,8 @@ These are about one save at a time. See Limits for two at once.
 - On a short screen, such as 375 by 553 or 640 by 360, Hint and the buttons beside it have to be
   scrolled to.
 - On a phone, Copy result's notice covers those buttons and part of Next night for some seconds.
-- A glow looks one word ahead, so the word that takes the spool may lead into a trap.
+- A glow looks one word ahead, so the word that takes the spool may lead into a trap, where there
+  are words to spell and no way up.
 - A browser that's killed can lose its last minute of saves.
 - If two tabs save at the same instant, one save can be lost, with no warning.
 
@@ -247,7 +249,7 @@ slower.
 
 The second row, and the first's poses and time, were measured once by a copy of the search, with a
 shorter list of unsuggested words. rules/hints.tests keeps their hardest poses. About one pose in
-7,000 on the nights is a trap, with words to spell and no way up.
+7,000 on the nights is a trap.
 
 This command repeats the third row in a few minutes, so run it after changing the search or the
 unsuggested words. It also looks for a hint that passes over a spool with a way up, and found none.
@@ -276,7 +278,8 @@ The program is in site/src, and `stet release` writes the finished site to site/
 The dialogs, toasts, tooltips, icons, gestures and look are Stet's. Two parts that might have fitted
 were left. widgets/shortcuts is for commands, and nearly every key here is a letter being typed.
 extra/undo keeps copies of a value, but a climb is already the list of its own moves. Redo doesn't
-use it either, since an old copy would lose the hints counted since, and it keeps only so many steps.
+use it either, since an old copy would lose the hints counted since, and it keeps only so many
+steps.
 
 ### The tests
 
