@@ -14,7 +14,9 @@ import ./bench { paint_bench }
 import ./brush { Brush }
 import ./furniture { paint_prop }
 import ./ghost { paint_ghost }
-import ./pegs { paint_choice, paint_held, paint_letter, paint_peg_shadows, paint_pegs, paint_plain_peg }
+import ./pegs {
+  paint_choice, paint_held, paint_letter, paint_peg_shadows, paint_pegs, paint_plain_peg,
+}
 import ./puppet { Mood, color_of, paint_grip, paint_puppet }
 import ./room { paint_room }
 import ./thread { hanging_place, paint_hanging, paint_rays, paint_worn, rays_clearance }
